@@ -1,0 +1,62 @@
+import ./helpers { hour }
+
+fn problem_with(text: [u8], layout: Layout = Layout {}) -> Text {
+  _ = read_actions(text, layout) catch e { return e.message }
+  "no problem"
+}
+
+fn ann_signs_up() -> Action {
+  Action { time: hour(9), name: "sign up", account: "ann", device: "d1", source: "ads" }
+}
+
+test "columns are found by their usual names, in any order and style" {
+  text = each(
+    "timestamp,event,user_id,anonymous_id,source\n2026-03-02 09:00,sign up,ann,d1,ads\n",
+    "\u{feff}UTM Source;Device ID;x;userId;Action;Time\r\nads;d1;;ann; sign up ;1772442000\r\n",
+    "date\ttime\tevent\tuser_id\tdevice_id\tsource\n\n-\t1772442000\t\"sign up\"\tann\td1\tads",
+  )
+  expect read_actions(text, Layout {}) == [ann_signs_up()]
+}
+
+test "a column that the user names is used in place of the usual one" {
+  text = "time,event,user_id,email,device_id,source\n1772442000,sign up,7,ann,d1,ads\n"
+  layout = Layout { columns: Map.of_pairs([(Field.account, "Email")]) }
+  expect read_actions(text, layout) == [ann_signs_up()]
+}
+
+test "a placeholder for a missing value isn't an ID" {
+  missing = each("", " ", "NULL", "null", "\\N", "undefined", "None", "NaN", "N/A")
+  text = "time,event,user_id,device_id,source\n1772442000,home,{missing},{missing},{missing}\n"
+  expect read_actions(text, Layout {}) == [Action { time: hour(9), name: "home" }]
+}
+
+test "a missing column is refused, with the option that mends it" {
+  expect problem_with("when,event,user_id\n")
+    == `there's no column called "timestamp". Use --time-column to say which one has the time`
+  expect problem_with("time,what,user_id\n").contains("--event-column")
+  expect problem_with("time,event,who\n").contains("--account-column")
+  expect problem_with("time,event,device_id\n") == "no problem"
+
+  layout = Layout { columns: Map.of_pairs([(Field.source, "channel")]) }
+  expect problem_with("time,event,user_id,source\n", layout).contains(`called "channel"`)
+}
+
+test "a bad row is refused, with its line" {
+  start = "time,event,user_id\n2026-03-02,\"two\nlines\",ann\n"
+  expect problem_with(start + "soon,home,ann\n")
+    == `line 4: "soon" isn't a time such as 2026-03-02T09:30:00Z`
+  expect problem_with(start + "2026-03-02,home\n") == "line 4: it has 2 cells, and the header 3"
+  expect problem_with(start + "2026-03-02,\"home,ann\n") == "line 4: a quote isn't closed"
+}
+
+test "a file that's empty or isn't text is refused" {
+  expect problem_with("") == "the file is empty"
+  expect problem_with([0xff, 0xfe]) == "the file isn't UTF-8 text"
+}
+
+test "a damaged file doesn't panic" (position: u16, new_byte: u8?) {
+  var bytes = copy "time,event,user_id\n1772442000.5,\"a\",é\n2026-03-02 09:00 UTC,b,ann\n".bytes
+  index = Int(position) % bytes.size
+  if new_byte is some(byte) { bytes[index] = byte } else { bytes.truncate(index) }
+  _ = problem_with(bytes)
+}
