@@ -14,6 +14,11 @@ pub type Outcome = completed | still_going | dropped
 
 pub data Progress { attempt: Attempt, outcome: Outcome }
 
+// Steps are numbered from 0.
+pub fn Progress.is_at(self, step: Int, outcome: Outcome) -> Bool {
+  @attempt.size - 1 == step and @outcome == outcome
+}
+
 // Returns none for someone who never did the first step.
 pub fn Funnel.progress(self, actions: [Action], as_of: Moment) -> Progress? {
   attempt = try @furthest_attempt(actions)

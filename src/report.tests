@@ -1,0 +1,55 @@
+import ./helpers { hour }
+
+fn by_account(account: Str, name: Str, hours: Int) -> Action {
+  Action { name, time: hour(hours), account }
+}
+
+fn three_steps() -> Request {
+  Request { funnel: Funnel { steps: ["a", "b", "c"], limit: 10h } }
+}
+
+fn sample() -> List<Action> {
+  [
+    by_account("finished", "a", 0),
+    by_account("finished", "b", 1),
+    by_account("finished", "c", 2),
+    by_account("stalled", "a", 0),
+    by_account("stalled", "a", 1),
+    by_account("stalled", "b", 4),
+    by_account("left", "a", 3),
+    by_account("old hand", "c", 5),
+    by_account("new", "a", 20),
+  ]
+}
+
+test "each person is counted once, at every step that they reached" {
+  report = build(sample(), three_steps(), now: hour(20))
+  expect report.overall == [
+    StepCount { reached: 4, still_going: 1, dropped: 1 },
+    StepCount { reached: 2, still_going: 0, dropped: 1 },
+    StepCount { reached: 1, still_going: 0, dropped: 0 },
+  ]
+  expect report.never_started == 1
+}
+
+test "an old export doesn't turn its newest people into dropouts" {
+  report = build(sample(), three_steps(), now: hour(9000))
+  expect report.as_of == hour(20) and report.overall[0].still_going == 1
+}
+
+test "a row from the future is left out, and doesn't run out anyone's time" {
+  report = build(sample() + [by_account("new", "b", 9000)], three_steps(), now: hour(25))
+  expect report == Report { ..build(sample(), three_steps(), now: hour(25)), later_rows: 1 }
+}
+
+test "an earlier time gives the report as it stood then" {
+  report = build(sample(), Request { ..three_steps(), as_of: hour(3) }, now: hour(20))
+  expect report.overall.map(step => (step.reached, step.still_going)) == [(3, 2), (1, 0), (1, 0)]
+  expect report.later_rows == 3
+}
+
+test "there's no report on the future, or on nothing" {
+  request = Request { ..three_steps(), as_of: hour(21) }
+  expect build(sample(), request, now: hour(20)) fails :future_as_of
+  expect build([], three_steps(), now: hour(20)) fails :no_rows
+}
