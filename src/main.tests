@@ -32,6 +32,11 @@ test "a whole report, from a file or from standard input" with scenarios {
     2. signup        2     67%       67%        1            0
     3. project       1     33%       50%        -            -
 
+    Time taken         Median  90% within
+    visit to signup        3m          5m
+    signup to project   1d 3h       1d 3h
+    Start to finish     1d 3h       1d 3h
+
     Not counted
       1 person who never did step 1
       1 row with no ID, or from a shared device with no clear owner

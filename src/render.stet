@@ -2,10 +2,16 @@
 import unicode
 import zone
 import ./report { Report }
+import ./timing { Timing }
 import ./wording
 
 pub fn text(report: Report, local_zone: zone.Zone) -> Text {
-  sections = [summary(report, local_zone), steps_table(report), notes(report)]
+  sections = [
+    summary(report, local_zone),
+    steps_table(report),
+    timings_table(report),
+    notes(report),
+  ]
   sections.filter(section => not section.is_empty()).join("\n")
 }
 
@@ -40,6 +46,26 @@ fn steps_table(report: Report) -> Text {
   }
 
   aligned(rows, label_columns: 1)
+}
+
+fn timings_table(report: Report) -> Text {
+  steps = report.funnel.steps
+  if steps.size == 1 { return "" }
+  var rows: List<List<Text>> = [["Time taken", "Median", "90% within"]]
+  for step, timing in report.step_timings {
+    rows.push(timing_row("{steps[step]} to {steps[step + 1]}", timing))
+  }
+
+  if steps.size > 2 {
+    rows.push(timing_row("Start to finish", report.total_timing))
+  }
+
+  aligned(rows, label_columns: 1)
+}
+
+fn timing_row(label: Str, timing: Timing?) -> List<Text> {
+  Timing { median, ninetieth_percentile } = timing else return [label, "-", "-"]
+  [label, wording.rough_duration(median), wording.rough_duration(ninetieth_percentile)]
 }
 
 fn notes(report: Report) -> Text {

@@ -3,6 +3,7 @@ import ./activity { Action }
 import ./attempts { Funnel }
 import ./people
 import ./tally { StepCount }
+import ./timing { Timing }
 
 pub data Request { funnel: Funnel, as_of: Moment? = none }
 
@@ -10,6 +11,8 @@ pub data Report {
   funnel: Funnel,
   as_of: Moment,
   overall: List<StepCount>,
+  step_timings: List<Timing?>,  // Each is the time from that step to the next.
+  total_timing: Timing?,
   never_started: Int,  // These people are in the file, but never did the first step.
   later_rows: Int,     // These rows are dated after `as_of`.
   unassigned_rows: Int,
@@ -27,10 +30,13 @@ pub fn build(take actions: List<Action>, request: Request, now: Moment) -> Repor
   everyone = people.identify(actions)
   funnel = request.funnel
   started = everyone.actions.filter_map((_, history) => funnel.progress(history, as_of))
+  last_step = funnel.steps.size - 1
   Report {
     funnel,
     as_of,
     overall: tally.count_steps(started, funnel.steps.size),
+    step_timings: List.filled_by(last_step, step => timing.between(started, step, step + 1)),
+    total_timing: timing.between(started, 0, last_step),
     never_started: everyone.actions.size - started.size,
     later_rows,
     unassigned_rows: everyone.unassigned_rows,
