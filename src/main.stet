@@ -7,6 +7,7 @@ import system
 import tzdata
 import zone
 import ./attempts { Funnel, Steps, TimeLimit }
+import ./cohorts { CohortRules }
 import ./input { Field, InputError, Layout }
 import ./render
 import ./report { Refusal, Request }
@@ -17,14 +18,15 @@ import ./timestamps
 data Options {
   file: cli.FileOrDash,
   steps: Steps,
-  within: TimeLimit,      // the time allowed from the first step to the last, such as 7d or 36h
-  as_of: Text?,           // report as of this time, instead of the time of the file's latest row
-  zone: Text = "UTC",     // the time zone, such as Europe/Paris, for weeks and times with no offset
-  time_column: Text?,     // the column that says when an action happened
-  event_column: Text?,    // the column with the action's name
+  within: TimeLimit,  // the time allowed from the first step to the last, such as 7d or 36h
+  as_of: Text?,  // report as of this time, instead of the time of the file's latest row
+  signup: Text?,  // the action that dates a signup, instead of the first row with the account's ID
+  zone: Text = "UTC",  // the time zone, such as Europe/Paris, for weeks and times with no offset
+  time_column: Text?,  // the column that says when an action happened
+  event_column: Text?,  // the column with the action's name
   account_column: Text?,  // the column with the signed-in user's ID
-  device_column: Text?,   // the column with the browser's or device's anonymous ID
-  source_column: Text?,   // the column that says where the person came from
+  device_column: Text?,  // the column with the browser's or device's anonymous ID
+  source_column: Text?,  // the column that says where the person came from
 }
 
 Options is cli.Cli {
@@ -32,6 +34,7 @@ Options is cli.Cli {
   steps as "STEP"
   within as "--within LIMIT"
   as_of as "--as-of TIME"
+  signup as "--signup ACTION"
   zone as "--zone NAME"
 }
 
@@ -56,7 +59,11 @@ fn Options.layout(self) -> Layout {
 
 fn Options.request(self, local_zone: zone.Zone) -> Request {
   if @steps.any(step => step.is_blank()) { fail BadOption { message: "a STEP can't be blank" } }
-  var request = Request { funnel: Funnel { steps: @steps, limit: @within } }
+  var request = Request {
+    funnel: Funnel { steps: @steps, limit: @within },
+    cohort_rules: CohortRules { signup_action: @signup, local_zone },
+  }
+
   if @as_of is some(text) {
     request.as_of = timestamps.parse(text, local_zone)
       else fail BadOption { message: "--as-of must be a time such as 2026-03-02T09:30:00Z" }

@@ -37,6 +37,19 @@ test "a whole report, from a file or from standard input" with scenarios {
     signup to project   1d 3h       1d 3h
     Start to finish     1d 3h       1d 3h
 
+    Signup week  Step 1  Step 2  Step 3  Completed  Dropped  Still going
+    2020-03-02        2       2       1        50%        1            0
+    no signup         1       0       0         0%        0            1
+
+    Source  Step 1  Step 2  Step 3  Completed  Dropped  Still going
+    ads          2       1       1        50%        0            1
+    blog         1       1       0         0%        1            0
+
+    Signup week  Source  Step 1  Step 2  Step 3  Completed  Dropped  Still going
+    2020-03-02   ads          1       1       1       100%        0            0
+    2020-03-02   blog         1       1       0         0%        1            0
+    no signup    ads          1       0       0         0%        0            1
+
     Not counted
       1 person who never did step 1
       1 row with no ID, or from a shared device with no clear owner
@@ -58,12 +71,20 @@ test "--as-of is read in the time zone, and shown in it" with scenarios {
   })
 }
 
+test "--signup chooses the action that dates a signup" with scenarios {
+  with_tool(() => {
+    result = run_command("events.csv visit signup --within 7d --signup visit")
+    expect result.stdout.contains("\n2020-03-09 ") and not result.stdout.contains("no signup")
+  })
+}
+
 test "each column can be named" with scenarios {
   input = "t,e,a,d,s\n2020-03-02,visit,,d1,ads\n2020-03-02,signup,ann,d1,\n"
   columns = "--time-column t --event-column e --account-column a --device-column d"
   with_tool(() => {
     result = run_command("- visit signup --within 1h {columns} --source-column s", input: input)
     expect result.stdout.contains("1 person started: 1 completed (100%)")
+    expect result.stdout.contains("\nads ")
   })
 }
 

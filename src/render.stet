@@ -1,7 +1,9 @@
 // Lays out a report as text for a terminal.
+import time
 import unicode
 import zone
 import ./report { Report }
+import ./tally { StepCount, Totals }
 import ./timing { Timing }
 import ./wording
 
@@ -10,16 +12,16 @@ pub fn text(report: Report, local_zone: zone.Zone) -> Text {
     summary(report, local_zone),
     steps_table(report),
     timings_table(report),
+    week_table(report),
+    source_table(report),
+    cohort_table(report),
     notes(report),
   ]
   sections.filter(section => not section.is_empty()).join("\n")
 }
 
 fn summary(report: Report, local_zone: zone.Zone) -> Text {
-  started = report.overall[0].reached
-  completed = report.overall[report.overall.size - 1].reached
-  still_going = report.overall.sum(step => step.still_going)
-  dropped = report.overall.sum(step => step.dropped)
+  Totals { started, completed, still_going, dropped } = tally.totals(report.overall)
   as_of = local_zone.format("%F %H:%M %Z", report.as_of)
   "Signup funnel as of {as_of}, with a time limit of {wording.duration(report.funnel.limit)}\n"
     + "{wording.people(started)} started: {completed.with_commas()} completed"
@@ -66,6 +68,55 @@ fn timings_table(report: Report) -> Text {
 fn timing_row(label: Str, timing: Timing?) -> List<Text> {
   Timing { median, ninetieth_percentile } = timing else return [label, "-", "-"]
   [label, wording.rough_duration(median), wording.rough_duration(ninetieth_percentile)]
+}
+
+fn week_table(report: Report) -> Text {
+  groups = report.by_week.map((week, counts) => Group { labels: [week_label(week)], counts })
+  completion_table(["Signup week"], groups.sorted_by(group => group.labels))
+}
+
+// The largest source comes first.
+fn source_table(report: Report) -> Text {
+  groups =
+    report.by_source.map((source, counts) => Group { labels: [source_label(source)], counts })
+  completion_table(["Source"], groups.sorted_by(group => (-group.counts[0].reached, group.labels)))
+}
+
+// With only one week or one source, this would repeat one of the tables above it.
+fn cohort_table(report: Report) -> Text {
+  if report.by_week.size < 2 or report.by_source.size < 2 { return "" }
+  var groups = report.by_cohort.map((cohort, counts) => {
+    Group { labels: [week_label(cohort.week), source_label(cohort.source)], counts }
+  })
+
+  groups.sort_by(group => (group.labels[0], -group.counts[0].reached, group.labels[1]))
+  completion_table(["Signup week", "Source"], groups)
+}
+
+// Dates sort in order as text, and ahead of the word.
+fn week_label(week: time.Date?) -> Text {
+  if week is some(monday) { "{monday}" } else { "no signup" }
+}
+
+fn source_label(source: Text?) -> Text { source else "(unknown)" }
+
+data Group { labels: List<Text>, counts: List<StepCount> }
+
+fn completion_table(headings: [Text], groups: [Group]) -> Text {
+  first = groups.first() else return ""
+  step_headings = List.filled_by(first.counts.size, step => "Step {step + 1}")
+  var rows: List<List<Text>> = [headings + step_headings + ["Completed", "Dropped", "Still going"]]
+  for group in groups {
+    totals = tally.totals(group.counts)
+    outcomes: List<Text> = [
+      wording.percent(totals.completed, totals.started),
+      totals.dropped.with_commas(),
+      totals.still_going.with_commas(),
+    ]
+    rows.push(group.labels + group.counts.map(count => count.reached.with_commas()) + outcomes)
+  }
+
+  aligned(rows, label_columns: headings.size)
 }
 
 fn notes(report: Report) -> Text {

@@ -1,11 +1,20 @@
 // Works out the report's numbers from a file's actions.
+import time
 import ./activity { Action }
-import ./attempts { Funnel }
+import ./attempts { Funnel, Progress }
+import ./cohorts { Cohort, CohortRules }
 import ./people
 import ./tally { StepCount }
 import ./timing { Timing }
 
-pub data Request { funnel: Funnel, as_of: Moment? = none }
+pub data Request {
+  funnel: Funnel,
+  as_of: Moment? = none,
+  cohort_rules: CohortRules = CohortRules {},
+}
+
+// The counts at each step for the people who share a key, such as a week or a source.
+pub type Breakdown<K> = Map<K, List<StepCount>>
 
 pub data Report {
   funnel: Funnel,
@@ -13,6 +22,9 @@ pub data Report {
   overall: List<StepCount>,
   step_timings: List<Timing?>,  // Each is the time from that step to the next.
   total_timing: Timing?,
+  by_week: Breakdown<time.Date?>,
+  by_source: Breakdown<Text?>,
+  by_cohort: Breakdown<Cohort>,
   never_started: Int,  // These people are in the file, but never did the first step.
   later_rows: Int,     // These rows are dated after `as_of`.
   unassigned_rows: Int,
@@ -23,13 +35,17 @@ pub table Refusal | message: Str {
   no_rows         | "the file has no rows that are dated before now"
 }
 
+// What's known of one person who did the first step.
+data Journey { progress: Progress, cohort: Cohort }
+
 pub fn build(take actions: List<Action>, request: Request, now: Moment) -> Report {
   as_of = report_time(actions, request.as_of, now)
   later_rows = actions.count(action => action.time > as_of)
   actions.retain(action => action.time <= as_of)
   everyone = people.identify(actions)
   funnel = request.funnel
-  started = everyone.actions.filter_map((_, history) => funnel.progress(history, as_of))
+  journeys = everyone.actions.filter_map((_, history) => request.journey(history, as_of))
+  started = journeys.map(journey => journey.progress)
   last_step = funnel.steps.size - 1
   Report {
     funnel,
@@ -37,19 +53,41 @@ pub fn build(take actions: List<Action>, request: Request, now: Moment) -> Repor
     overall: tally.count_steps(started, funnel.steps.size),
     step_timings: List.filled_by(last_step, step => timing.between(started, step, step + 1)),
     total_timing: timing.between(started, 0, last_step),
+    by_week: break_down(journeys, funnel, cohort => cohort.week),
+    by_source: break_down(journeys, funnel, cohort => cohort.source),
+    by_cohort: break_down(journeys, funnel, cohort => cohort),
     never_started: everyone.actions.size - started.size,
     later_rows,
     unassigned_rows: everyone.unassigned_rows,
   }
 }
 
+fn Request.journey(self, actions: [Action], as_of: Moment) -> Journey? {
+  progress = try @funnel.progress(actions, as_of)
+  Journey { cohort: @cohort_rules.cohort(actions, started: progress.attempt[0]), progress }
+}
+
+fn break_down<K: Key + Copy>(
+  journeys: [Journey],
+  funnel: Funnel,
+  key: fn(Cohort) -> K,
+) -> Breakdown<K> {
+  var breakdown = Map<K, List<StepCount>>()
+  for label, members in journeys.group_by(journey => key(journey.cohort)) {
+    breakdown[label] =
+      tally.count_steps(members.map(journey => journey.progress), funnel.steps.size)
+  }
+
+  breakdown
+}
+
 // The file can't show what happened after it was exported, so time stops at its latest row. A row
 // from a device whose clock is years ahead mustn't run out everyone's time.
 fn report_time(actions: [Action], requested: Moment?, now: Moment) -> Moment {
-  if requested is some(time) {
-    if time > now { fail Refusal.future_as_of }
-    return time
+  if requested is some(as_of) {
+    if as_of > now { fail Refusal.future_as_of }
+    return as_of
   }
 
-  actions.map(action => action.time).filter(time => time <= now).max() else fail Refusal.no_rows
+  actions.map(action => action.time).filter(moment => moment <= now).max() else fail Refusal.no_rows
 }

@@ -11,3 +11,16 @@ pub fn count_steps(people: [Progress], step_count: Size) -> List<StepCount> {
     dropped: people.count(person => person.is_at(step, :dropped)),
   })
 }
+
+pub data Totals { started: Int, completed: Int, still_going: Int, dropped: Int }
+
+pub fn totals(counts: [StepCount]) -> Totals {
+  require counts.size > 0
+
+  Totals {
+    started: counts[0].reached,
+    completed: counts[counts.size - 1].reached,
+    still_going: counts.sum(count => count.still_going),
+    dropped: counts.sum(count => count.dropped),
+  }
+}
