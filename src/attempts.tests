@@ -1,15 +1,4 @@
-import ./helpers { hour }
-
-fn ten_hour_funnel(steps: Str) -> Funnel {
-  Funnel { steps: steps.words().map(step => "{step}"), limit: 10h }
-}
-
-// Reads "a0 b3" as action a at hour 0, and action b at hour 3.
-fn history(text: Str) -> List<Action> {
-  text.words().map(word => {
-    Action { name: word[..1], time: hour(word[1..].to_int() else panic("an hour follows")) }
-  })
-}
+import ./helpers { history, hour, ten_hour_funnel }
 
 fn furthest_hours(steps: Str, actions: Str) -> List<Int> {
   attempt = ten_hour_funnel(steps).furthest_attempt(history(actions)) else return []

@@ -1,2 +1,16 @@
+import ./activity { Action }
+import ./attempts { Funnel }
+
 // The time that's `hours` into Monday, 2 March 2026, in UTC.
 pub fn hour(hours: Int) -> Moment { Moment.from_seconds(1_772_409_600) + 1h * hours }
+
+pub fn ten_hour_funnel(steps: Str) -> Funnel {
+  Funnel { steps: steps.words().map(step => "{step}"), limit: 10h }
+}
+
+// Reads "a0 b3" as action a at hour 0, and action b at hour 3.
+pub fn history(text: Str) -> List<Action> {
+  text.words().map(word => {
+    Action { name: word[..1], time: hour(word[1..].to_int() else panic("an hour follows")) }
+  })
+}

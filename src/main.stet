@@ -13,6 +13,8 @@ import ./render
 import ./report { Refusal, Request }
 import ./timestamps
 
+type DetourCount = Size where it > 0
+
 // Shows how far new users get through an ordered series of steps. FILE has a row for each action,
 // and is - for standard input. Each STEP is an action's name.
 data Options {
@@ -20,6 +22,7 @@ data Options {
   steps: Steps,
   within: TimeLimit,  // the time allowed from the first step to the last, such as 7d or 36h
   as_of: Text?,  // report as of this time, instead of the time of the file's latest row
+  detours: DetourCount = 5,  // how many detours to list at each step
   signup: Text?,  // the action that dates a signup, instead of the first row with the account's ID
   zone: Text = "UTC",  // the time zone, such as Europe/Paris, for weeks and times with no offset
   time_column: Text?,  // the column that says when an action happened
@@ -76,7 +79,7 @@ fn report_text(options: Options) -> Text {
   layout = options.layout()
   request = options.request(layout.local_zone)
   actions = input.read_actions(io.reader_or_stdin(options.file.path()).read_all(), layout)
-  render.text(report.build(actions, request, Clock.now()), layout.local_zone)
+  render.text(report.build(actions, request, Clock.now()), layout.local_zone, options.detours)
 }
 
 // Prints the message on standard error, with any control characters escaped, and returns the code.

@@ -37,6 +37,9 @@ test "a whole report, from a file or from standard input" with scenarios {
     signup to project   1d 3h       1d 3h
     Start to finish     1d 3h       1d 3h
 
+    Instead of project, after signup  People  Of 1 dropped
+    pricing                                1          100%
+
     Signup week  Step 1  Step 2  Step 3  Completed  Dropped  Still going
     2020-03-02        2       2       1        50%        1            0
     no signup         1       0       0         0%        0            1
@@ -75,6 +78,28 @@ test "--signup chooses the action that dates a signup" with scenarios {
   with_tool(() => {
     result = run_command("events.csv visit signup --within 7d --signup visit")
     expect result.stdout.contains("\n2020-03-09 ") and not result.stdout.contains("no signup")
+  })
+}
+
+test "--detours keeps the commonest, beside those who did nothing or were late" with scenarios {
+  input = """
+    time,event,user_id
+    2020-03-02 09:00,a,ann
+    2020-03-02 09:10,docs,ann
+    2020-03-02 09:20,pricing,ann
+    2020-03-02 09:00,a,bob
+    2020-03-02 09:10,pricing,bob
+    2020-03-02 09:00,a,cat
+    2020-03-02 12:00,b,cat
+    """
+  expected = """
+    Instead of b, after a            People  Of 3 dropped
+    pricing                               2           67%
+    (nothing more within the limit)       1           33%
+    (b, but too late)                     1           33%
+    """
+  with_tool(() => {
+    expect run_command("- a b --within 1h --detours 1", input: input).stdout.contains(expected)
   })
 }
 

@@ -7,11 +7,12 @@ import ./tally { StepCount, Totals }
 import ./timing { Timing }
 import ./wording
 
-pub fn text(report: Report, local_zone: zone.Zone) -> Text {
+pub fn text(report: Report, local_zone: zone.Zone, max_detours: Size) -> Text {
   sections = [
     summary(report, local_zone),
     steps_table(report),
     timings_table(report),
+    detour_tables(report, max_detours),
     week_table(report),
     source_table(report),
     cohort_table(report),
@@ -68,6 +69,36 @@ fn timings_table(report: Report) -> Text {
 fn timing_row(label: Str, timing: Timing?) -> List<Text> {
   Timing { median, ninetieth_percentile } = timing else return [label, "-", "-"]
   [label, wording.rough_duration(median), wording.rough_duration(ninetieth_percentile)]
+}
+
+fn detour_tables(report: Report, max_detours: Size) -> Text {
+  var tables = List<Text>()
+  for step, exits in report.exits {
+    dropped = report.overall[step].dropped
+    if dropped == 0 { continue }
+    next_step = report.funnel.steps[step + 1]
+    heading = "Instead of {next_step}, after {report.funnel.steps[step]}"
+    var rows: List<List<Text>> = [[heading, "People", "Of {dropped.with_commas()} dropped"]]
+    for detour in exits.detours.first_items(max_detours) {
+      rows.push(share_row(detour.name, detour.people, dropped))
+    }
+
+    if exits.did_nothing > 0 {
+      rows.push(share_row("(nothing more within the limit)", exits.did_nothing, dropped))
+    }
+
+    if exits.did_next_step_late > 0 {
+      rows.push(share_row("({next_step}, but too late)", exits.did_next_step_late, dropped))
+    }
+
+    tables.push(aligned(rows, label_columns: 1))
+  }
+
+  tables.join("\n")
+}
+
+fn share_row(label: Str, part: Int, whole: Int) -> List<Text> {
+  [label, part.with_commas(), wording.percent(part, whole)]
 }
 
 fn week_table(report: Report) -> Text {

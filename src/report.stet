@@ -3,6 +3,7 @@ import time
 import ./activity { Action }
 import ./attempts { Funnel, Progress }
 import ./cohorts { Cohort, CohortRules }
+import ./detours { Aftermath, Exits }
 import ./people
 import ./tally { StepCount }
 import ./timing { Timing }
@@ -22,6 +23,7 @@ pub data Report {
   overall: List<StepCount>,
   step_timings: List<Timing?>,  // Each is the time from that step to the next.
   total_timing: Timing?,
+  exits: List<Exits>,  // There's one for each step but the last.
   by_week: Breakdown<time.Date?>,
   by_source: Breakdown<Text?>,
   by_cohort: Breakdown<Cohort>,
@@ -36,7 +38,7 @@ pub table Refusal | message: Str {
 }
 
 // What's known of one person who did the first step.
-data Journey { progress: Progress, cohort: Cohort }
+data Journey { progress: Progress, cohort: Cohort, aftermath: Aftermath? }
 
 pub fn build(take actions: List<Action>, request: Request, now: Moment) -> Report {
   as_of = report_time(actions, request.as_of, now)
@@ -46,6 +48,7 @@ pub fn build(take actions: List<Action>, request: Request, now: Moment) -> Repor
   funnel = request.funnel
   journeys = everyone.actions.filter_map((_, history) => request.journey(history, as_of))
   started = journeys.map(journey => journey.progress)
+  dropouts = journeys.filter_map(journey => journey.aftermath)
   last_step = funnel.steps.size - 1
   Report {
     funnel,
@@ -53,6 +56,7 @@ pub fn build(take actions: List<Action>, request: Request, now: Moment) -> Repor
     overall: tally.count_steps(started, funnel.steps.size),
     step_timings: List.filled_by(last_step, step => timing.between(started, step, step + 1)),
     total_timing: timing.between(started, 0, last_step),
+    exits: List.filled_by(last_step, step => detours.exits_after(step, dropouts)),
     by_week: break_down(journeys, funnel, cohort => cohort.week),
     by_source: break_down(journeys, funnel, cohort => cohort.source),
     by_cohort: break_down(journeys, funnel, cohort => cohort),
@@ -64,7 +68,13 @@ pub fn build(take actions: List<Action>, request: Request, now: Moment) -> Repor
 
 fn Request.journey(self, actions: [Action], as_of: Moment) -> Journey? {
   progress = try @funnel.progress(actions, as_of)
-  Journey { cohort: @cohort_rules.cohort(actions, started: progress.attempt[0]), progress }
+  cohort = @cohort_rules.cohort(actions, started: progress.attempt[0])
+  aftermath = match progress.outcome {
+    :dropped => some(detours.aftermath(@funnel, progress.attempt, actions))
+    :completed | :still_going => none
+  }
+
+  Journey { progress, cohort, aftermath }
 }
 
 fn break_down<K: Key + Copy>(
