@@ -12,6 +12,7 @@ import ./input { Field, InputError, Layout }
 import ./render
 import ./report { Refusal, Request }
 import ./timestamps
+import ./typos
 
 type DetourCount = Size where it > 0
 
@@ -75,33 +76,40 @@ fn Options.request(self, local_zone: zone.Zone) -> Request {
   request
 }
 
-fn report_text(options: Options) -> Text {
+data Output { text: Text, warning: Text? }
+
+fn run(options: Options) -> Output {
   layout = options.layout()
   request = options.request(layout.local_zone)
   actions = input.read_actions(io.reader_or_stdin(options.file.path()).read_all(), layout)
-  render.text(report.build(actions, request, Clock.now()), layout.local_zone, options.detours)
+  var wanted: List<Text> = copy options.steps
+  if options.signup is some(name) { wanted.push(name) }
+  warning = typos.warning(wanted, actions)
+  numbers = report.build(actions, request, Clock.now())
+  Output { text: render.text(numbers, layout.local_zone, options.detours), warning }
 }
 
 // Prints the message on standard error, with any control characters escaped, and returns the code.
-fn report_error(exit_code: u8, message: Str) -> u8 {
+fn exit_with(exit_code: u8, message: Str) -> u8 {
   io.report(exit_code, "funnel: {system.unquoted_line(message)}")
 }
 
 fn main() -> u8 {
   options = cli.read<Options>("funnel") catch e { return cli.report(e) }
-  text = report_text(options) catch e {
+  output = run(options) catch e {
     return match e {
-      InputError(problem) => report_error(1, problem.message)
-      Refusal(:no_rows) => report_error(1, Refusal.no_rows.message)
-      Refusal(:future_as_of) => report_error(2, Refusal.future_as_of.message)
-      BadOption(problem) => report_error(2, problem.message)
-      io.Error(problem) => report_error(2, "{problem}")
+      InputError(problem) => exit_with(1, problem.message)
+      Refusal(:no_rows) => exit_with(1, Refusal.no_rows.message)
+      Refusal(:future_as_of) => exit_with(2, Refusal.future_as_of.message)
+      BadOption(problem) => exit_with(2, problem.message)
+      io.Error(problem) => exit_with(2, "{problem}")
     }
   }
 
-  io.with_stdout(print => print(text)) catch e {
-    return report_error(3, "the output is incomplete: {e}")
+  io.with_stdout(print => print(output.text)) catch e {
+    return exit_with(3, "the output is incomplete: {e}")
   }
 
-  0
+  // This comes last, so that a long report doesn't scroll it away.
+  if output.warning is some(warning) { exit_with(0, "warning: {warning}") } else { 0 }
 }

@@ -113,6 +113,25 @@ test "each column can be named" with scenarios {
   })
 }
 
+test "an action that's not in the file gets a warning, and still a report" with scenarios {
+  with_tool(() => {
+    result = run_command("events.csv visit Signup --within 7d --signup joined")
+    expect result.exit_code == 0 and result.stdout.contains("3 people started: 0 completed")
+    expect result.stderr
+      == `funnel: warning: the file has no action called "Signup" or "joined".`
+        + ` Its commonest are "visit", "project", "signup", "pricing"`
+        + "\n"
+  })
+}
+
+test "nobody starting gives an empty funnel" with scenarios {
+  with_tool(() => {
+    result = run_command("events.csv nothing signup --within 7d")
+    expect result.exit_code == 0 and result.stdout.contains("0 people started")
+    expect result.stdout.contains("4 people who never did step 1")
+  })
+}
+
 test "a bad file exits with 1" with scenarios {
   with_tool(() => {
     expect run_command("- a --within 1h", input: "time,event,user_id\n\n1,a,ann\n")
