@@ -1,5 +1,6 @@
-// Reads a file of actions.
+// Reads a file of actions, in CSV or JSON Lines.
 import csv
+import json
 import unicode
 import zone
 import ./activity { Action }
@@ -11,7 +12,7 @@ pub table Field | usual_names: Str {
   event         | "event event_name event_type action"
   account       | "user_id userId account_id"
   device        | "anonymous_id anonymousId device_id visitor_id"
-  source        | "source utm_source"
+  source        | "source utm_source properties.utm_source context.campaign.source"
 }
 
 pub data Layout { columns: Map<Field, Text> = Map(), local_zone: zone.Zone = zone.Zone.new_utc() }
@@ -19,7 +20,9 @@ pub data Layout { columns: Map<Field, Text> = Map(), local_zone: zone.Zone = zon
 pub data InputError { message: Text }
 
 pub fn read_actions(bytes: [u8], layout: Layout) -> List<Action> {
-  text = bytes.utf8() else fail InputError { message: "the file isn't UTF-8 text" }
+  decoded = bytes.utf8() else fail InputError { message: "the file isn't UTF-8 text" }
+  text = decoded.trim_prefix("\u{feff}")
+  if text.trim_start().starts_with("\{") { return read_json_lines(text, layout) }
   read_csv(text, layout) catch csv.ParseError(e) { fail line_error(e.line, "{e.kind.message()}") }
 }
 
@@ -49,6 +52,42 @@ fn read_csv(text: Str, layout: Layout) -> List<Action> {
 // Makes "User ID", "userId" and "user_id" the same.
 fn loose_name(name: Str) -> Text { name.lower_ascii().replace("_", "").replace(" ", "") }
 
+// Lines may differ in their members, so a column is only missing if no line has it.
+fn read_json_lines(text: Str, layout: Layout) -> List<Action> {
+  paths = Field.all.map(field => layout.names_for(field))
+  var actions = List<Action>(), seen = Set<Field>()
+  for index, line in text.lines() {
+    if line.is_blank() { continue }
+    cells = json_cells(line, paths, edit seen) catch e { fail line_error(index + 1, "{e}") }
+    if not seen.has(:time) { fail layout.missing_column(:time) }
+    actions.push(layout.parse_action(cells.map(cell => cell[..]), index + 1))
+  }
+
+  layout.check_columns(field => seen.has(field))
+  actions
+}
+
+// Takes each field from the first of its paths that has a value. A dot in a path steps into an
+// object.
+fn json_cells(line: Str, paths: [List<Text>], edit seen: Set<Field>) -> List<Text> {
+  document = json.parse(line)
+  _ = document.root().entries()
+  var cells = List.filled(Field.all.size, Text())
+  for field in Field.all {
+    for path in paths[Int(field)] {
+      var node = document.root()
+      for name in path.split('.') { node = node.at(name) }
+      if node.value() is :missing { continue }
+      seen.add(field)
+      if node.value() is :null { continue }
+      cells[Int(field)] = if node.value() is :number(digits) { digits } else { node.text() }
+      break
+    }
+  }
+
+  cells
+}
+
 fn Layout.names_for(self, field: Field) -> List<Text> {
   if @columns.get(field) is some(name) { return [name] }
   field.usual_names.words().map(name => "{name}")
@@ -63,11 +102,15 @@ fn Layout.check_columns(self, is_present: fn(Field) -> Bool) {
     }
 
     if (is_required or @columns.has(field)) and not is_present(field) {
-      message = "there's no column called \"{@names_for(field)[0]}\"."
-        + " Use --{field.name}-column to say which one has the {field.name}"
-      fail InputError { message }
+      fail @missing_column(field)
     }
   }
+}
+
+fn Layout.missing_column(self, field: Field) -> InputError {
+  message = "there's no column called \"{@names_for(field)[0]}\"."
+    + " Use --{field.name}-column to say which one has the {field.name}"
+  InputError { message }
 }
 
 // There's a cell for each Field, which is empty if the file has no value for it.

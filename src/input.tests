@@ -54,8 +54,29 @@ test "a file that's empty or isn't text is refused" {
   expect problem_with([0xff, 0xfe]) == "the file isn't UTF-8 text"
 }
 
-test "a damaged file doesn't panic" (position: u16, new_byte: u8?) {
-  var bytes = copy "time,event,user_id\n1772442000.5,\"a\",é\n2026-03-02 09:00 UTC,b,ann\n".bytes
+test "JSON Lines may have numbers, nulls, nested members and rows with no action" {
+  lines: List<Text> = [
+    `{"timestamp":1772442000,"event":"sign up","user_id":null,"userId":"ann","anonymousId":"d1",`
+      + `"context":{"campaign":{"source":"ads"}}}`,
+    "",
+    `{"timestamp":"2026-03-02T10:00:00Z","type":"identify","userId":7,"anonymousId":"d2"}`,
+  ]
+  expect read_actions(each("", "\u{feff}") + lines.join("\r\n"), Layout {})
+    == [ann_signs_up(), Action { time: hour(10), name: "", account: "7", device: "d2" }]
+}
+
+test "bad JSON Lines are refused, with the line or the missing column" {
+  start = `{"time":"2026-03-02","event":"a","user_id":"ann"}` + "\n\n"
+  bad_line = each(`{"time":`, "[]", `{"event":"a"}`, `{"time":"2026-03-02","user_id":{"id":1}}`)
+  expect problem_with(start + bad_line).starts_with("line 3: ")
+  expect problem_with(`{"when":"2026-03-02","event":"a","user_id":1}`).contains("--time-column")
+  expect problem_with(`{"time":"2026-03-02","what":"a","user_id":1}`).contains("--event-column")
+}
+
+test "a damaged file doesn't panic" (is_json: Bool, position: u16, new_byte: u8?) {
+  csv_text = "time,event,user_id\n1772442000.5,\"a\",é\n2026-03-02 09:00 UTC,b,ann\n"
+  json_text = `{"time":1772442000.5,"event":"é","userId":7,"properties":{"utm_source":null}}`
+  var bytes = copy (if is_json { json_text } else { csv_text }).bytes
   index = Int(position) % bytes.size
   if new_byte is some(byte) { bytes[index] = byte } else { bytes.truncate(index) }
   _ = problem_with(bytes)
