@@ -71,7 +71,7 @@ fn read_json_lines(text: Str, layout: Layout) -> List<Action> {
 // object.
 fn json_cells(line: Str, paths: [List<Text>], edit seen: Set<Field>) -> List<Text> {
   document = json.parse(line)
-  _ = document.root().entries()
+  _ = document.root().entries()  // This fails unless the line is an object.
   var cells = List.filled(Field.all.size, Text())
   for field in Field.all {
     for path in paths[Int(field)] {
@@ -93,11 +93,11 @@ fn Layout.names_for(self, field: Field) -> List<Text> {
   field.usual_names.words().map(name => "{name}")
 }
 
+// If the accounts' column were overlooked, everyone who shares a device would be merged.
 fn Layout.check_columns(self, is_present: fn(Field) -> Bool) {
   for field in Field.all {
     is_required = match field {
-      :time | :event => true
-      :account => not is_present(:device)
+      :time | :event | :account => true
       :device | :source => false
     }
 

@@ -34,8 +34,8 @@ test "a missing column is refused, with the option that mends it" {
   expect problem_with("when,event,user_id\n")
     == `there's no column called "timestamp". Use --time-column to say which one has the time`
   expect problem_with("time,what,user_id\n").contains("--event-column")
-  expect problem_with("time,event,who\n").contains("--account-column")
-  expect problem_with("time,event,device_id\n") == "no problem"
+  expect problem_with("time,event,who,device_id\n").contains("--account-column")
+  expect problem_with("time,event,user_id\n") == "no problem"
 
   layout = Layout { columns: Map.of_pairs([(Field.source, "channel")]) }
   expect problem_with("time,event,user_id,source\n", layout).contains(`called "channel"`)
