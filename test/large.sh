@@ -1,0 +1,45 @@
+#!/bin/sh
+# Runs the built program on large files whose answers are known.
+set -eu
+
+expect_line() {
+  grep -qxF -- "$1" out || { echo "expected '$1', but got: $(head -20 out)"; exit 1; }
+}
+
+# There are 240,000 people, and every two share a device. Half make a project, and a quarter invite
+# a friend. That's just over a million rows, with the newest people first.
+awk 'BEGIN {
+  print "timestamp,event,user_id,anonymous_id,source"
+  for (i = 239999; i >= 0; i--) {
+    t = 1600000000 + i * 100; device = "device-" int(i / 2); ids = "user-" i "," device
+    print t ",visit,," device ",source-" i % 7
+    print t + 10 ",signup," ids ","
+    print t + 20 ",pricing," ids ","
+    if (i % 2 == 0) print t + 30 ",project," ids ","; else print t + 30 ",docs," ids ","
+    if (i % 4 == 0) print t + 40 ",invite," ids ","
+  }
+}' > many.csv
+"$PROGRAM" many.csv visit signup project invite --within 1m > out
+expect_line '240,000 people started: 60,000 completed (25%), 179,999 dropped out, 1 still going'
+
+# One bot starts 100,000 attempts, and only the last can finish.
+awk 'BEGIN {
+  for (i = 0; i < 100000; i++) {
+    print "{\"time\":" 1600000000 + i * 100 ",\"event\":\"a\",\"user_id\":1}"
+    print "{\"time\":" 1600000001 + i * 100 ",\"event\":\"b\",\"user_id\":1}"
+  }
+  print "{\"time\":1609999902,\"event\":\"c\",\"user_id\":1}"
+}' > bot.jsonl
+"$PROGRAM" bot.jsonl a b c --within 1m > out
+expect_line '1 person started: 1 completed (100%), 0 dropped out, 0 still going'
+
+# 100,000 accounts take turns on one device.
+awk 'BEGIN {
+  print "time,event,user_id,device_id"
+  for (i = 0; i < 100000; i++) {
+    print 1600000000 + i * 100 ",visit,,kiosk"
+    print 1600000001 + i * 100 ",signup," i ",kiosk"
+  }
+}' > kiosk.csv
+"$PROGRAM" kiosk.csv visit signup --within 1m > out
+expect_line '100,000 people started: 100,000 completed (100%), 0 dropped out, 0 still going'
