@@ -19,8 +19,46 @@ pub fn Progress.is_at(self, step: Int, outcome: Outcome) -> Bool {
   @attempt.size - 1 == step and @outcome == outcome
 }
 
+spec fn did(actions: [Action], name: Str, time: Moment) -> Bool {
+  any action in actions { action.name == name and action.time == time }
+}
+
+// The person really did each step at its time, in order, within the limit, and no row serves twice.
+pub spec fn Funnel.is_valid(self, attempt: [Moment], actions: [Action]) -> Bool {
+  attempt.size <= @steps.size
+    and (every step, time in attempt { did(actions, @steps[step], time) })
+    and (every time in attempt { time.micros() - attempt[0].micros() <= @limit.micros() })
+    and every step, time in attempt {
+      every earlier in 0..step {
+        attempt[earlier] < time or (attempt[earlier] == time and @steps[earlier] != @steps[step])
+      }
+    }
+}
+
+// Every time limit that this person ever started had run out by `moment`.
+pub spec fn Funnel.has_run_out(self, actions: [Action], moment: Moment) -> Bool {
+  every action in actions {
+    if action.name == @steps[0] { action.time.micros() + @limit.micros() < moment.micros() }
+  }
+}
+
 // Returns none for someone who never did the first step.
 pub fn Funnel.progress(self, actions: [Action], as_of: Moment) -> Progress? {
+  claim (result is not none) == any action in actions { action.name == @steps[0] }
+  claim if result is some(progress) {
+    @is_valid(progress.attempt, actions) and every other: List<Moment> {
+      if @is_valid(other, actions) { other.size <= progress.attempt.size }
+    }
+  }
+
+  claim if result is some(progress) {
+    (progress.outcome == :completed) == (progress.attempt.size == @steps.size)
+  }
+
+  claim if result is some(progress) and progress.outcome != :completed {
+    (progress.outcome == :dropped) == @has_run_out(actions, as_of)
+  }
+
   attempt = try @furthest_attempt(actions)
   if attempt.size == @steps.size { return Progress { attempt, outcome: :completed } }
 
@@ -31,24 +69,72 @@ pub fn Funnel.progress(self, actions: [Action], as_of: Moment) -> Progress? {
 
 // Each time that the person did the first step starts an attempt. The earliest wins a tie.
 fn Funnel.furthest_attempt(self, actions: [Action]) -> Attempt? {
+  claim (result is not none) == any action in actions { action.name == @steps[0] }
+  claim if result is some(best) {
+    @is_valid(best, actions) and every other: List<Moment> {
+      if @is_valid(other, actions) { other.size <= best.size }
+    }
+  }
+
   step_times = @steps.map(step => sorted_times(actions, step))
   var best = List<Moment>()
-  for start in step_times[0] {
-    attempt = @attempt_from(start, step_times)
+  for index, start in step_times[0] {
+    invariant @is_valid(best, actions) and (best.size > 0) == (index > 0)
+    invariant every other: List<Moment> {
+      if other.size > 0 and @is_valid(other, actions) and step_times[0][..index].has(other[0]) {
+        other.size <= best.size
+      }
+    }
+
+    attempt = @attempt_from(start, step_times, actions)
     if attempt.size > best.size { best = attempt }
   }
 
   Attempt.of(best)
 }
 
+spec fn lists_times(times: [Moment], actions: [Action], name: Str) -> Bool {
+  (every later, time in times {
+    every earlier in 0..later { times[earlier] <= time }
+  })
+    and (every time in times { did(actions, name, time) })
+    and every action in actions {
+      if action.name == name { times.has(action.time) }
+    }
+}
+
 fn sorted_times(actions: [Action], name: Str) -> List<Moment> {
+  claim lists_times(result, actions, name)
+
   actions.filter(action => action.name == name).map(action => action.time).sorted()
 }
 
-// Taking each step at its first chance leaves the most time for the rest.
-fn Funnel.attempt_from(self, start: Moment, step_times: [List<Moment>]) -> List<Moment> {
+// Taking each step at its first chance leaves the most time for the rest. Only the claims read
+// `actions`.
+fn Funnel.attempt_from(
+  self,
+  start: Moment,
+  step_times: [List<Moment>],
+  actions: [Action],
+) -> List<Moment> {
+  proved require step_times.size == @steps.size and did(actions, @steps[0], start)
+  proved require every step, times in step_times { lists_times(times, actions, @steps[step]) }
+  claim result.size > 0 and @is_valid(result, actions)
+  claim every other: List<Moment> {
+    if other.size > 0 and other[0] == start and @is_valid(other, actions) {
+      other.size <= result.size
+    }
+  }
+
   var attempt: List<Moment> = [start]
   for step in 1..@steps.size {
+    invariant attempt.size == step and attempt[0] == start and @is_valid(attempt, actions)
+    invariant every other: List<Moment> {
+      if other.size > 0 and other[0] == start and @is_valid(other, actions) {
+        every done in 0..min(step, other.size) { attempt[done] <= other[done] }
+      }
+    }
+
     chances = step_times[step]
     time = chances.get(chances.partition_point(time => not @can_follow(attempt, time))) else break
     if time - start > @limit { break }
