@@ -14,6 +14,10 @@ pub type Outcome = completed | still_going | dropped
 
 pub data Progress { attempt: Attempt, outcome: Outcome }
 
+pub spec fn Progress.fits(self, step_count: Int) -> Bool {
+  (@outcome == :completed) == (@attempt.size == step_count)
+}
+
 // Steps are numbered from 0.
 pub fn Progress.is_at(self, step: Int, outcome: Outcome) -> Bool {
   @attempt.size - 1 == step and @outcome == outcome
@@ -21,6 +25,10 @@ pub fn Progress.is_at(self, step: Int, outcome: Outcome) -> Bool {
 
 spec fn did(actions: [Action], name: Str, time: Moment) -> Bool {
   any action in actions { action.name == name and action.time == time }
+}
+
+pub spec fn Funnel.is_started(self, actions: [Action]) -> Bool {
+  any action in actions { action.name == @steps[0] }
 }
 
 // The person really did each step at its time, in order, within the limit, and no row serves twice.
@@ -44,7 +52,7 @@ pub spec fn Funnel.has_run_out(self, actions: [Action], moment: Moment) -> Bool 
 
 // Returns none for someone who never did the first step.
 pub fn Funnel.progress(self, actions: [Action], as_of: Moment) -> Progress? {
-  claim (result is not none) == any action in actions { action.name == @steps[0] }
+  claim (result is not none) == @is_started(actions)
   claim if result is some(progress) {
     @is_valid(progress.attempt, actions) and every other: List<Moment> {
       if @is_valid(other, actions) { other.size <= progress.attempt.size }
@@ -69,7 +77,7 @@ pub fn Funnel.progress(self, actions: [Action], as_of: Moment) -> Progress? {
 
 // Each time that the person did the first step starts an attempt. The earliest wins a tie.
 fn Funnel.furthest_attempt(self, actions: [Action]) -> Attempt? {
-  claim (result is not none) == any action in actions { action.name == @steps[0] }
+  claim (result is not none) == @is_started(actions)
   claim if result is some(best) {
     @is_valid(best, actions) and every other: List<Moment> {
       if @is_valid(other, actions) { other.size <= best.size }

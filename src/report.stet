@@ -4,7 +4,7 @@ import ./activity { Action }
 import ./attempts { Funnel, Progress }
 import ./cohorts { Cohort, CohortRules }
 import ./detours { Aftermath, Exits }
-import ./people
+import ./people { People }
 import ./tally { StepCount }
 import ./timing { Timing }
 
@@ -40,14 +40,48 @@ pub table Refusal | message: Str {
 // What's known of one person who did the first step.
 data Journey { progress: Progress, cohort: Cohort, aftermath: Aftermath? }
 
+spec fn Report.narrows(self) -> Bool {
+  tally.narrows(@overall)
+    and (every _, counts in @by_week { tally.narrows(counts) })
+    and (every _, counts in @by_source { tally.narrows(counts) })
+    and every _, counts in @by_cohort { tally.narrows(counts) }
+}
+
+spec fn headcount<K: Key>(breakdown: Breakdown<K>) -> Int {
+  breakdown.values().sum(counts => if counts.size > 0 { counts[0].reached } else { 0 })
+}
+
 pub fn build(take actions: List<Action>, request: Request, now: Moment) -> Report {
+  claim if succeeds { result.as_of <= now and result.narrows() }
+
   as_of = report_time(actions, request.as_of, now)
   later_rows = actions.count(action => action.time > as_of)
   actions.retain(action => action.time <= as_of)
-  everyone = people.identify(actions)
+  summarize(people.identify(actions), request, as_of, later_rows)
+}
+
+fn summarize(everyone: People, request: Request, as_of: Moment, later_rows: Int) -> Report {
+  claim result.as_of == as_of and result.narrows()
+
+  // Everyone who did the first step counts once, overall and in each breakdown.
+  claim result.overall[0].reached
+    == everyone.actions.values().count(history => request.funnel.is_started(history))
+
+  claim headcount(result.by_week) == result.overall[0].reached
+  claim headcount(result.by_source) == result.overall[0].reached
+  claim headcount(result.by_cohort) == result.overall[0].reached
+
+  // If nobody's time has run out, the report shows no dropouts.
+  claim every count in result.overall {
+    count.dropped
+      <= everyone.actions.values().count(history => request.funnel.has_run_out(history, as_of))
+  }
+
   funnel = request.funnel
-  journeys = everyone.actions.filter_map((_, history) => request.journey(history, as_of))
+  journeys = request.journeys(everyone, as_of)
   started = journeys.map(journey => journey.progress)
+  prove started.count(person => person.outcome == :dropped)
+    == journeys.count(journey => journey.progress.outcome == :dropped)
   dropouts = journeys.filter_map(journey => journey.aftermath)
   last_step = funnel.steps.size - 1
   Report {
@@ -66,7 +100,27 @@ pub fn build(take actions: List<Action>, request: Request, now: Moment) -> Repor
   }
 }
 
+fn Request.journeys(self, everyone: People, as_of: Moment) -> List<Journey> {
+  claim every journey in result { journey.progress.fits(@funnel.steps.size) }
+  claim result.size == everyone.actions.values().count(history => @funnel.is_started(history))
+  claim result.count(journey => journey.progress.outcome == :dropped)
+    <= everyone.actions.values().count(history => @funnel.has_run_out(history, as_of))
+
+  var journeys = List<Journey>()
+  for _, history in everyone.actions {
+    if @journey(history, as_of) is some(journey) { journeys.push(journey) }
+  }
+
+  journeys
+}
+
 fn Request.journey(self, actions: [Action], as_of: Moment) -> Journey? {
+  claim (result is not none) == @funnel.is_started(actions)
+  claim if result is some(journey) {
+    journey.progress.fits(@funnel.steps.size)
+      and (journey.progress.outcome != :dropped or @funnel.has_run_out(actions, as_of))
+  }
+
   progress = try @funnel.progress(actions, as_of)
   cohort = @cohort_rules.cohort(actions, started: progress.attempt[0])
   aftermath = match progress.outcome {
@@ -82,8 +136,19 @@ fn break_down<K: Key + Copy>(
   funnel: Funnel,
   key: fn(Cohort) -> K,
 ) -> Breakdown<K> {
+  proved require every journey in journeys { journey.progress.fits(funnel.steps.size) }
+  claim every _, counts in result { tally.narrows(counts) }
+  claim headcount(result) == journeys.size
+
+  groups = journeys.group_by(journey => key(journey.cohort))
+  proof sum_by_groups(journeys, journey => key(journey.cohort), groups, _ => 1)
+  prove groups.entry_list().sum(group => group.value.size) == journeys.size
   var breakdown = Map<K, List<StepCount>>()
-  for label, members in journeys.group_by(journey => key(journey.cohort)) {
+  for label, members in groups {
+    invariant headcount(breakdown) + _rest.entry_list().sum(group => group.value.size)
+      == journeys.size
+    invariant every done, _ in breakdown { not _rest.has(done) }
+
     breakdown[label] =
       tally.count_steps(members.map(journey => journey.progress), funnel.steps.size)
   }

@@ -4,7 +4,30 @@ import ./attempts { Outcome, Progress }
 // Those who are still going or have dropped out are counted at the last step that they reached.
 pub data StepCount { reached: Int, still_going: Int, dropped: Int }
 
+// No step has more people than the one before it, and everyone who's missing from a step is either
+// still going or a dropout at the one before.
+pub spec fn narrows(counts: [StepCount]) -> Bool {
+  every step in 1..counts.size {
+    counts[step].reached <= counts[step - 1].reached
+      and counts[step - 1].reached - counts[step].reached
+        == counts[step - 1].still_going + counts[step - 1].dropped
+  }
+}
+
 pub fn count_steps(people: [Progress], step_count: Size) -> List<StepCount> {
+  proved require every person in people { person.fits(step_count) }
+  claim result.size == step_count and narrows(result)
+  claim if step_count > 0 { result[0].reached == people.size }
+  claim every count in result {
+    count.dropped <= people.count(person => person.outcome == :dropped)
+  }
+
+  claim every step, count in result {
+    count.reached == people.count(person => person.attempt.size > step)
+      and count.dropped
+        == people.count(person => person.attempt.size == step + 1 and person.outcome == :dropped)
+  }
+
   List.filled_by(step_count, step => StepCount {
     reached: people.count(person => person.attempt.size > step),
     still_going: people.count(person => person.is_at(step, :still_going)),
