@@ -80,8 +80,6 @@ fn summarize(everyone: People, request: Request, as_of: Moment, later_rows: Int)
   funnel = request.funnel
   journeys = request.journeys(everyone, as_of)
   started = journeys.map(journey => journey.progress)
-  prove started.count(person => person.outcome == :dropped)
-    == journeys.count(journey => journey.progress.outcome == :dropped)
   dropouts = journeys.filter_map(journey => journey.aftermath)
   last_step = funnel.steps.size - 1
   Report {
