@@ -23,6 +23,12 @@ pub fn read_actions(bytes: [u8], layout: Layout) -> List<Action> {
   decoded = bytes.utf8() else fail InputError { message: "the file isn't UTF-8 text" }
   text = decoded.trim_prefix("\u{feff}")
   if text.trim_start().starts_with("\{") { return read_json_lines(text, layout) }
+  if text.trim_start().strip_prefix("[") is some(items) and items.trim_start().starts_with("\{") {
+    fail InputError {
+      message: "this is a JSON array. Export CSV, or JSON with one object per line",
+    }
+  }
+
   read_csv(text, layout) catch csv.ParseError(e) { fail line_error(e.line, "{e.kind.message()}") }
 }
 

@@ -73,6 +73,8 @@ test "bad JSON Lines are refused, with the line or the missing column" {
   expect problem_with(`{"time":"2026-03-02","what":"a","user_id":1}`).contains("--event-column")
 }
 
+expect problem_with("[\n  \{}\n]").starts_with("this is a JSON array")
+
 test "a damaged file doesn't panic" (is_json: Bool, position: u16, new_byte: u8?) {
   csv_text = "time,event,user_id\n1772442000.5,\"a\",é\n2026-03-02 09:00 UTC,b,ann\n"
   json_text = `{"time":1772442000.5,"event":"é","userId":7,"properties":{"utm_source":null}}`
