@@ -24,3 +24,25 @@ SPEC.md is a short brief, so these were decided here. The owner may want them ot
    within the limit.
 6. The order of the file's rows doesn't change the report.
 7. No row is left out without my being told.
+
+## Other rules
+- A step at the last instant of the limit counts, and at that instant the person is still going.
+- Different steps at the same instant count as being in order. A step that's listed twice needs the
+  action at two different times.
+- Of equally far attempts, the earliest gives the times and detours.
+- A detour has to be strictly later than the last step. Repeating an earlier step is a detour.
+- If only one account ever used a device, its anonymous visits after the last sign-in join it too.
+- Rows after the report's time are left out altogether, even for joining visits to accounts.
+- `--as-of` can't be in the future. A date alone, there or in the file, is the start of that day. An
+  `--as-of` after the file's last row is taken as the user's word that nothing happened since.
+- A local time that the clocks repeat is read as the earlier one, and one that they skip as the later.
+- Cells are trimmed. Actions, IDs and sources are then compared exactly, including case.
+- An ID or a source of `null`, `\N`, `undefined`, `none`, `nan` or `n/a`, in any case, is missing.
+- A row with no action's name can link a device, date a signup or give a source, but isn't a detour.
+- A CSV may use commas, semicolons, tabs or bars, and its headings match whatever their case, spaces
+  and underscores. JSON names match exactly, and a dot steps into an object.
+- People who haven't signed up are in the week "no signup", and those with no source in "(unknown)".
+  Of two sources at the same instant, the one that sorts first wins.
+- The table by both week and source is left out if there's only one week or only one source.
+- Percentages include people who are still going, and never round to 0% or 100% unless that's exact.
+- Times taken show their two largest units, rounded down.
