@@ -84,8 +84,9 @@ These are proved for every list of actions:
 - No step has more people than the one before it, overall or in any week or source. The difference is
   exactly the dropouts and those who are still going.
 
-The rest is only tested. Whole reports are compared with a slow, separate model on random histories,
-which covers which account gets an anonymous visit, which rows come too late to count, the times
-taken, the detours, and each person's week and source. The same histories show that shuffling or
-repeating rows changes nobody's result. Reading the file, the options and the printed text are tested
-by examples, and test/large.sh runs a million rows through the built program.
+The rest is only tested. Whole reports are compared with a slow, separate model on random histories.
+That covers which account gets an anonymous visit, which rows come too late to count, passing each
+person's attempt on to the counts, the times taken, the detours, and each person's week and source.
+The same histories show that shuffling or repeating rows changes nobody's result. Reading the file,
+the options and the printed text are tested by examples, and test/large.sh runs a million rows
+through the built program.
