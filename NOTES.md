@@ -43,6 +43,7 @@ SPEC.md is a short brief, so these were decided here. The owner may want them ot
   and underscores. JSON names match exactly, and a dot steps into an object.
 - People who haven't signed up are in the week "no signup", and those with no source in "(unknown)".
   Of two sources at the same instant, the one that sorts first wins.
+- A source whose own name contains "(unknown)" is a real source, and is printed in quotes.
 - The table by both week and source is left out if there's only one week or only one source.
 - Percentages include people who are still going, and never round to 0% or 100% unless that's exact.
 - Times taken show their two largest units, rounded down.

@@ -129,7 +129,18 @@ fn week_label(week: time.Date?) -> Text {
   if week is some(monday) { "{monday}" } else { "no signup" }
 }
 
-fn source_label(source: Text?) -> Text { source else "(unknown)" }
+const no_source = "(unknown)"
+
+// A source that could pass for no source is quoted.
+fn source_label(source: Text?) -> Text {
+  name = source else return no_source
+  if name.contains(no_source) { "\"{name}\"" } else { name }
+}
+
+// The tables sort by label, so two lines with the same one would keep the order of the file's rows.
+pub proof fn source_labels_differ(a: Text?, b: Text?) {
+  claim if a != b { source_label(a) != source_label(b) }
+}
 
 data Group { labels: List<Text>, counts: List<StepCount> }
 
