@@ -2,16 +2,29 @@
 // the program. Its time is in days, and it tries every possible attempt.
 import random
 import time
+import tzdata
 import ./activity { Action }
 import ./attempts { Funnel }
+import ./cohorts { CohortRules }
 import ./detours { Detour }
 import ./helpers { hour }
 import ./report { Breakdown, Report, Request }
 import ./tally { StepCount }
+import ./timing { Timing }
 
 // An empty text stands for a missing value.
 data Row { day: Int, name: Text, account: Text, device: Text, source: Text }
-data World { rows: List<Row>, steps: List<Text>, limit: Int, today: Int }
+
+data World {
+  rows: List<Row>,
+  steps: List<Text>,
+  limit: Int,
+  today: Int,
+  as_of: Int?,
+  signup: Text,
+  zone_name: Text,
+  hour_of_day: Int,  // Everything happens at this hour, in UTC.
+}
 
 fn pick(edit rng: random.Rng, choices: Str) -> Text {
   choices.split(',').list()[rng.below(choices.count(",") + 1)]
@@ -31,8 +44,19 @@ fn random_world(edit rng: random.Rng) -> World {
   }
 
   for _ in 0..=rng.below(4) { steps.push(pick(edit rng, "a,b,c")) }
-  World { rows, steps, limit: 1 + rng.below(6), today: 10 + rng.below(10) }
+  World {
+    rows,
+    steps,
+    limit: 1 + rng.below(6),
+    today: 10 + rng.below(10),
+    as_of: if rng.below(2) == 0 { 6 + rng.below(14) } else { none },
+    signup: pick(edit rng, "a,b,x,,,"),
+    zone_name: pick(edit rng, "UTC,Asia/Tokyo,America/New_York"),
+    hour_of_day: rng.below(24),
+  }
 }
+
+fn World.moment(self, day: Int) -> Moment { hour(day * 24 + @hour_of_day) }
 
 fn optional(text: Str) -> Text? {
   if text.is_empty() { none } else { text }
@@ -40,16 +64,41 @@ fn optional(text: Str) -> Text? {
 
 fn World.real_report(self) -> Report {
   actions = @rows.map(row => Action {
-    time: hour(row.day * 24),
+    time: @moment(row.day),
     name: row.name,
     account: optional(row.account),
     device: optional(row.device),
     source: optional(row.source),
   })
 
-  today = hour(@today * 24)
-  request = Request { funnel: Funnel { steps: @steps, limit: 24h * @limit }, as_of: today }
-  report.build(actions, request, now: today)
+  request = Request {
+    funnel: Funnel { steps: @steps, limit: 24h * @limit },
+    as_of: @as_of.map(day => @moment(day)),
+    cohort_rules: CohortRules {
+      signup_action: optional(@signup),
+      local_zone: tzdata.load(@zone_name) else panic("that's a zone"),
+    },
+  }
+
+  report.build(actions, request, now: @moment(@today))
+}
+
+// This is none if there should be no report.
+fn World.report_day(self) -> Int? {
+  day = try (@as_of else @rows.map(row => row.day).filter(day => day <= @today).max())
+  if day <= @today { day } else { none }
+}
+
+// New York's clocks go forward at 07:00 UTC on day 6.
+fn World.monday(self, day: Int) -> time.Date {
+  hours = day * 24 + @hour_of_day
+  offset = match @zone_name {
+    "Asia/Tokyo" => 9
+    "America/New_York" => if hours < 6 * 24 + 7 { -5 } else { -4 }
+    else => 0
+  }
+
+  time.date(hour((hours + offset).floor_div(168) * 168))
 }
 
 fn model_owner(row: Row, rows: [Row]) -> Text? {
@@ -89,16 +138,17 @@ fn World.all_attempts(self, rows: [Row]) -> List<List<Int>> {
 
 data Person { rows: List<Row>, days: List<Int>, has_time: Bool, week: time.Date?, source: Text? }
 
-fn World.person(self, rows: [Row]) -> Person? {
+fn World.person(self, rows: [Row], report_day: Int) -> Person? {
   attempts = @all_attempts(rows)
   days = try attempts.min_by(attempt => (-attempt.size, attempt))
-  signup = rows.filter(row => row.account != "").map(row => row.day).min()
+  signups = rows.filter(row => if @signup == "" { row.account != "" } else { row.name == @signup })
+  signup = signups.map(row => row.day).min()
   sourced = rows.filter(row => row.source != "" and row.day <= max(days[0], signup else 0))
   Person {
     rows,
     days,
-    has_time: attempts.any(attempt => attempt[0] + @limit >= @today),
-    week: signup.map(day => time.date(hour(day / 7 * 7 * 24))),
+    has_time: attempts.any(attempt => attempt[0] + @limit >= report_day),
+    week: signup.map(day => @monday(day)),
     source: sourced.min_by(row => (row.day, row.source))?.source,
   }
 }
@@ -122,15 +172,18 @@ fn World.grouped<K: Key + Copy>(self, people: [Person], key: fn(Person) -> K) ->
   )
 }
 
-fn World.check_step(self, real: Report, people: [Person], step: Int) {
+fn model_timing(people: [Person], from: Int, to: Int) -> Timing? {
   waits = people
-    .filter(person => person.days.size > step + 1)
-    .map(person => 24h * (person.days[step + 1] - person.days[step]))
-  slow = waits.filter(wait => waits.count(other => other <= wait) * 10 >= waits.size * 9).min()
-  low = waits.filter(wait => waits.count(other => other <= wait) * 2 >= waits.size).min()
-  high = waits.filter(wait => waits.count(other => other >= wait) * 2 >= waits.size).max()
-  expect real.step_timings[step]?.ninetieth_percentile == slow
-  expect real.step_timings[step]?.median == low.map(wait => (wait + (high else wait)) / 2)
+    .filter(person => person.days.size > to)
+    .map(person => 24h * (person.days[to] - person.days[from]))
+  slow = try waits.filter(wait => waits.count(other => other <= wait) * 10 >= waits.size * 9).min()
+  low = try waits.filter(wait => waits.count(other => other <= wait) * 2 >= waits.size).min()
+  high = try waits.filter(wait => waits.count(other => other >= wait) * 2 >= waits.size).max()
+  Timing { median: (low + high) / 2, ninetieth_percentile: slow }
+}
+
+fn World.check_step(self, real: Report, people: [Person], step: Int) {
+  expect real.step_timings[step] == model_timing(people, step, step + 1)
 
   dropouts = people.filter(person => person.days.size == step + 1 and not person.has_time)
   instead = dropouts.map(person => person.rows.filter(row => {
@@ -149,24 +202,39 @@ fn World.check_step(self, real: Report, people: [Person], step: Int) {
   })
 }
 
-test "the report matches the model" (seed: u64) {
-  var rng = random.new(seed)
-  world = random_world(edit rng)
-  rows = world.rows.filter(row => row.day <= world.today)
-  ids = Set.of(rows.filter_map(row => model_owner(row, rows))).keys()
-  people = ids.filter_map(id => world.person(rows.filter(row => model_owner(row, rows) == id)))
+fn World.check(self) {
+  day = @report_day() else {
+    if @as_of is none {
+      expect @real_report() fails :no_rows
+    } else {
+      expect @real_report() fails :future_as_of
+    }
 
-  real = world.real_report()
-  expect real.overall == world.counts(people)
-  expect real.by_week == world.grouped(people, person => person.week)
-  expect real.by_source == world.grouped(people, person => person.source)
+    return
+  }
+
+  rows = @rows.filter(row => row.day <= day)
+  ids = Set.of(rows.filter_map(row => model_owner(row, rows))).keys()
+  people = ids.filter_map(id => @person(rows.filter(row => model_owner(row, rows) == id), day))
+
+  real = @real_report()
+  expect real.as_of == @moment(day)
+  expect real.total_timing == model_timing(people, 0, @steps.size - 1)
+  expect real.overall == @counts(people)
+  expect real.by_week == @grouped(people, person => person.week)
+  expect real.by_source == @grouped(people, person => person.source)
   expect Map.of_pairs(
     real.by_cohort.map((cohort, counts) => ((cohort.week, cohort.source), counts))
-  ) == world.grouped(people, person => (person.week, person.source))
+  ) == @grouped(people, person => (person.week, person.source))
   expect real.never_started == ids.size - people.size
-  expect real.later_rows == world.rows.size - rows.size
+  expect real.later_rows == @rows.size - rows.size
   expect real.unassigned_rows == rows.count(row => model_owner(row, rows) is none)
-  for step in 0..world.steps.size - 1 { world.check_step(real, people, step) }
+  for step in 0..@steps.size - 1 { @check_step(real, people, step) }
+}
+
+test "the report matches the model" (seed: u64) {
+  var rng = random.new(seed)
+  random_world(edit rng).check()
 }
 
 test "neither the order of the rows nor repeating them changes the counts" (seed: u64) {
@@ -174,7 +242,11 @@ test "neither the order of the rows nor repeating them changes the counts" (seed
   world = random_world(edit rng)
   var rows = world.rows + world.rows
   rng.shuffle(edit rows)
-  once = world.real_report()
+  once = world.real_report() catch refusal {
+    expect World { ..world, rows }.real_report() fails refusal
+    return
+  }
+
   expect World { ..world, rows }.real_report()
     == Report { ..once, later_rows: once.later_rows * 2, unassigned_rows: once.unassigned_rows * 2 }
 }
