@@ -87,11 +87,18 @@ fn json_cells(line: Str, paths: [List<Text>], edit seen: Set<Field>) -> List<Tex
       seen.add(field)
       if node.value() is :null { continue }
       cells[Int(field)] = if node.value() is :number(digits) { digits } else { node.text() }
-      break
+      if field.has_value(cells[Int(field)]) { break }
     }
   }
 
   cells
+}
+
+fn Field.has_value(self, cell: Str) -> Bool {
+  match self {
+    :time | :event => not unicode.trim(cell).is_empty()
+    :account | :device | :source => not is_missing(unicode.trim(cell))
+  }
 }
 
 fn Layout.names_for(self, field: Field) -> List<Text> {
@@ -136,9 +143,13 @@ fn Layout.parse_action(self, cells: [Str], line: Int) -> Action {
 // Exports spell a missing value in many ways. Taking one for an ID would merge everyone who has it.
 const missing_values: [Str; 7] = ["", "null", "\\N", "undefined", "none", "nan", "n/a"]
 
+fn is_missing(value: Str) -> Bool {
+  missing_values.any(missing => value.equals_no_case_ascii(missing))
+}
+
 fn optional_cell(cell: Str) -> Text? {
   value = unicode.trim(cell)
-  if missing_values.any(missing => value.equals_no_case_ascii(missing)) { none } else { value }
+  if is_missing(value) { none } else { value }
 }
 
 fn line_error(line: Int, problem: Str) -> InputError {

@@ -65,6 +65,19 @@ test "JSON Lines may have numbers, nulls, nested members and rows with no action
     == [ann_signs_up(), Action { time: hour(10), name: "", account: "7", device: "d2" }]
 }
 
+test "in JSON Lines, a blank or a placeholder doesn't hide the value under another name" {
+  missing = each(`""`, `" "`, `"null"`, `"N/A"`)
+  line = `{"timestamp":"","time":1772442000,"event":" ","action":"sign up",`
+    + "\"user_id\":{missing},\"anonymous_id\":{missing},\"source\":{missing},"
+    + `"userId":"ann","device_id":"d1","utm_source":"ads"}`
+  expect read_actions(line, Layout {}) == [ann_signs_up()]
+}
+
+test "an action may have a name that would be a placeholder for an ID" {
+  line = `{"time":1772442000,"event":"none","action":"click","user_id":"none"}`
+  expect read_actions(line, Layout {}) == [Action { time: hour(9), name: "none" }]
+}
+
 test "bad JSON Lines are refused, with the line or the missing column" {
   start = `{"time":"2026-03-02","event":"a","user_id":"ann"}` + "\n\n"
   bad_line = each(`{"time":`, "[]", `{"event":"a"}`, `{"time":"2026-03-02","user_id":{"id":1}}`)
