@@ -1,5 +1,7 @@
 // These tests run the real main on a simulated machine.
+import random
 import server/scenarios { CommandResult, run_command, start_command }
+import ./model { Row, World, random_world }
 
 const events = """
   timestamp,event,user_id,anonymous_id,source
@@ -162,5 +164,53 @@ test "a reader that goes away ends the tool with 141" with scenarios {
     process = start_command("events.csv visit --within 1h")
     process.close_output()
     expect process.wait_for_exit(1m) == 141
+  })
+}
+
+// The times have no offset, so they're only right if they're read in the world's zone.
+fn World.local_time(self, day: Int) -> Text { @local_zone().format("%FT%T", @moment(day)) }
+
+fn World.csv_file(self) -> Text {
+  lines = @rows.map(row => {
+    "{row.source},{row.name},{@local_time(row.day)},{row.device},{row.account}\n"
+  })
+
+  "source,event,time,device_id,user_id\n" + lines.join("")
+}
+
+fn World.json_file(self) -> Text {
+  lines = @rows.map(row => {
+    "\{\"time\":\"{@local_time(row.day)}\",\"event\":\"{row.name}\",\"userId\":\"{row.account}\","
+      + "\"anonymousId\":\"{row.device}\",\"properties\":\{\"utm_source\":\"{row.source}\"}}\n"
+  })
+
+  lines.join("")
+}
+
+fn World.command_line(self) -> Text {
+  var line = "- {@steps.join(" ")} --within {@limit}d --zone {@zone_name}"
+  if @as_of is some(day) { line += " --as-of {@local_time(day)}" }
+  if @signup != "" { line += " --signup {@signup}" }
+  line
+}
+
+// model.tests checks the numbers that this expects, and render.tests checks how they're printed.
+test "the command prints the same report from either format, in any order" (seed: u64)
+    with scenarios {
+  var rng = random.new(seed)
+  var world = World { ..random_world(edit rng), today: 364 }  // The simulated clock is on that day.
+  for day in [0, 9000] {  // There's always a row to report on, and one from the future.
+    world.rows.push(Row { day, name: "b", account: "ann", device: "d1", source: "" })
+  }
+
+  expected = render.text(world.real_report(), world.local_zone(), max_detours: 5)
+  with_tool(() => {
+    for _ in 0..2 {
+      rng.shuffle(edit world.rows)
+      for input in [world.csv_file(), world.json_file()] {
+        result = run_command(world.command_line(), input: input)
+        expect result.stdout == expected and result.exit_code == 0
+      }
+    }
   })
 }

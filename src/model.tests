@@ -3,6 +3,7 @@
 import random
 import time
 import tzdata
+import zone
 import ./activity { Action }
 import ./attempts { Funnel }
 import ./cohorts { CohortRules }
@@ -13,9 +14,9 @@ import ./tally { StepCount }
 import ./timing { Timing }
 
 // An empty text stands for a missing value.
-data Row { day: Int, name: Text, account: Text, device: Text, source: Text }
+pub data Row { day: Int, name: Text, account: Text, device: Text, source: Text }
 
-data World {
+pub data World {
   rows: List<Row>,
   steps: List<Text>,
   limit: Int,
@@ -31,7 +32,7 @@ fn pick(edit rng: random.Rng, choices: Str) -> Text {
 }
 
 // There are few days and names, so that ties, shared devices and repeated steps are common.
-fn random_world(edit rng: random.Rng) -> World {
+pub fn random_world(edit rng: random.Rng) -> World {
   var rows = List<Row>(), steps = List<Text>()
   for _ in 0..rng.below(50) {
     rows.push(Row {
@@ -39,7 +40,7 @@ fn random_world(edit rng: random.Rng) -> World {
       name: pick(edit rng, "a,a,b,b,c,x,"),
       account: pick(edit rng, "ann,bob,cat,,"),
       device: pick(edit rng, "d1,d2,d3,d4,d5,ann,"),
-      source: pick(edit rng, "ads,blog,,,"),
+      source: pick(edit rng, "ads,blog,(unknown),,,,"),
     })
   }
 
@@ -56,13 +57,15 @@ fn random_world(edit rng: random.Rng) -> World {
   }
 }
 
-fn World.moment(self, day: Int) -> Moment { hour(day * 24 + @hour_of_day) }
+pub fn World.moment(self, day: Int) -> Moment { hour(day * 24 + @hour_of_day) }
+
+pub fn World.local_zone(self) -> zone.Zone { tzdata.load(@zone_name) else panic("that's a zone") }
 
 fn optional(text: Str) -> Text? {
   if text.is_empty() { none } else { text }
 }
 
-fn World.real_report(self) -> Report {
+pub fn World.real_report(self) -> Report {
   actions = @rows.map(row => Action {
     time: @moment(row.day),
     name: row.name,
@@ -74,10 +77,7 @@ fn World.real_report(self) -> Report {
   request = Request {
     funnel: Funnel { steps: @steps, limit: 24h * @limit },
     as_of: @as_of.map(day => @moment(day)),
-    cohort_rules: CohortRules {
-      signup_action: optional(@signup),
-      local_zone: tzdata.load(@zone_name) else panic("that's a zone"),
-    },
+    cohort_rules: CohortRules { signup_action: optional(@signup), local_zone: @local_zone() },
   }
 
   report.build(actions, request, now: @moment(@today))

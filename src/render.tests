@@ -1,5 +1,7 @@
+import random
 import ./activity { Action }
 import ./helpers { hour, ten_hour_funnel }
+import ./model { random_world }
 import ./report { Request }
 
 fn printed(actions: List<Action>) -> Text {
@@ -28,4 +30,87 @@ test "a source that's called (unknown) has a line of its own, whatever the order
     """
   expect printed(actions.reversed()) == printed(actions)
   expect printed(actions).ends_with(expected)
+}
+
+// Returns the lines of the first section with this heading, each with single spaces between words.
+fn section(page: Str, heading: Str) -> List<Text> {
+  found = page.split_text("\n\n")
+      .first_where(lines => { lines.words().list().join(" ").starts_with(heading) })
+    else return []
+  found.lines()[1..].map(line => line.words().list().join(" "))
+}
+
+fn completion_line(label: Str, counts: [StepCount]) -> Text {
+  reached = counts.map(count => "{count.reached}").join(" ")
+  completed = wording.percent(counts[counts.size - 1].reached, counts[0].reached)
+  dropped = counts.sum(count => count.dropped)
+  "{label} {reached} {completed} {dropped} {counts.sum(count => count.still_going)}"
+}
+
+fn expect_steps(page: Str, numbers: Report) {
+  counts = numbers.overall
+  started = counts[0].reached
+  completed = counts[counts.size - 1].reached
+  dropped = counts.sum(count => count.dropped)
+  expect section(page, "Signup funnel") == [
+    "{wording.people(started)} started: {completed} completed"
+      + " ({wording.percent(completed, started)}), {dropped} dropped out,"
+      + " {started - completed - dropped} still going",
+  ]
+
+  expect section(page, "Step People") == List.filled_by(counts.size, step => {
+    StepCount { reached, still_going, dropped: dropped_here } = counts[step]
+    of_prior = if step == 0 { "-" } else { wording.percent(reached, counts[step - 1].reached) }
+    stopped = if step == counts.size - 1 { "- -" } else { "{dropped_here} {still_going}" }
+    "{step + 1}. {numbers.funnel.steps[step]} {reached} {wording.percent(reached, started)}"
+      + " {of_prior} {stopped}"
+  })
+}
+
+fn expect_breakdowns(page: Str, numbers: Report) {
+  weeks = numbers.by_week.map((week, counts) => completion_line(week_label(week), counts))
+  sources = numbers.by_source.map((source, counts) => completion_line(source_label(source), counts))
+  cohorts = numbers.by_cohort.map((cohort, counts) => {
+    completion_line("{week_label(cohort.week)} {source_label(cohort.source)}", counts)
+  })
+
+  expect section(page, "Signup week Step") == weeks.sorted()
+  expect section(page, "Source Step").sorted() == sources.sorted()
+  expect section(page, "Signup week Source").sorted()
+    == if weeks.size > 1 and sources.size > 1 { cohorts.sorted() } else { [] }
+}
+
+fn expect_notes(page: Str, numbers: Report) {
+  lines = section(page, "Not counted")
+  left_out = [
+    ("never did step 1", numbers.never_started),
+    ("dated after", numbers.later_rows),
+    ("no clear owner", numbers.unassigned_rows),
+  ]
+  for (reason, count) in left_out {
+    shown = lines.filter(line => line.contains(reason)).map(line => line.cut(' ').0.to_int())
+    expect shown == if count > 0 { [some(count)] } else { [] }
+  }
+}
+
+test "every count is printed in its place, and so is all that's left out" (seed: u64) {
+  var rng = random.new(seed)
+  world = random_world(edit rng)
+  numbers = world.real_report() catch _ { return }  // model.tests checks when there's no report.
+  page = text(numbers, world.local_zone(), max_detours: 5)
+  expect_steps(page, numbers)
+  expect_breakdowns(page, numbers)
+  expect_notes(page, numbers)
+}
+
+test "the order of the rows doesn't change the printed text" (seed: u64) {
+  var rng = random.new(seed)
+  var world = random_world(edit rng)
+  numbers = world.real_report() catch _ { return }
+  rng.shuffle(edit world.rows)
+
+  // With a short list, a tie between detours also decides which are shown.
+  max_detours = 1 + rng.below(4)
+  expect text(world.real_report(), world.local_zone(), max_detours)
+    == text(numbers, world.local_zone(), max_detours)
 }
