@@ -12,8 +12,16 @@ pub data People {
 // A moment at which an account was seen on a device.
 data SignIn { time: Moment, account: Text }
 
-// The sign-ins are in order of time.
-data Device { sign_ins: List<SignIn>, is_shared: Bool }
+type Device { sign_ins: List<SignIn>, is_shared: Bool }
+  claim @sign_ins.size > 0
+  claim @is_shared == any sign_in in @sign_ins { sign_in.account != @sign_ins[0].account }
+
+  // The sign-ins are in order of time, with no repeats.
+  claim every later, sign_in in @sign_ins {
+    every earlier in 0..later {
+      @sign_ins[earlier].time <= sign_in.time and @sign_ins[earlier] != sign_in
+    }
+  }
 
 spec fn was_seen(actions: [Action], account: Str, device: Str) -> Bool {
   any action in actions { action.account == account and action.device == device }
@@ -34,7 +42,58 @@ pub spec fn may_own(person: PersonId, action: Action, actions: [Action]) -> Bool
   }
 }
 
+spec fn is_only_account(actions: [Action], account: Str, device: Str) -> Bool {
+  was_seen(actions, account, device) and every other in actions {
+    if other.device == device and other.account is some(rival) { rival == account }
+  }
+}
+
+// The account is seen on the device at `time` or later, and no other is from `time` until then.
+spec fn is_next_account(actions: [Action], account: Str, device: Str, time: Moment) -> Bool {
+  any next in actions {
+    next.account == account
+      and next.device == device
+      and next.time >= time
+      and every other in actions {
+        if other.device == device
+            and other.account is some(rival)
+            and time <= other.time <= next.time {
+          rival == account
+        }
+      }
+  }
+}
+
+// Says exactly whose a row is, where `may_own` only says whose it can't be.
+pub spec fn owns(person: PersonId, action: Action, actions: [Action]) -> Bool {
+  if person is :account(account) and action.account is none and action.device is some(device) {
+    is_only_account(actions, account, device)
+      or is_next_account(actions, account, device, action.time)
+  } else {
+    may_own(person, action, actions)
+  }
+}
+
+pub spec fn has_owner(action: Action, actions: [Action]) -> Bool {
+  any person: PersonId { owns(person, action, actions) }
+}
+
+// These are all the people who own any of the rows, each with exactly the rows that they own.
+pub spec fn People.are_owners_of(self, rows: [Action]) -> Bool {
+  (every person, history in @actions {
+    history.size > 0 and history == rows.filter(row => owns(person, row, rows))
+  })
+    and (every row in rows {
+      every person: PersonId {
+        if owns(person, row, rows) { @actions.has(person) }
+      }
+    })
+    and @unassigned_rows == rows.count(row => not has_owner(row, rows))
+}
+
 pub fn identify(take actions: List<Action>) -> People {
+  claim result.are_owners_of(old actions)
+
   claim every person, history in result.actions {
     history.size > 0 and every action in history {
       (old actions).has(action) and may_own(person, action, old actions)
@@ -50,6 +109,7 @@ pub fn identify(take actions: List<Action>) -> People {
   claim result.actions.values().sum(history => history.size) + result.unassigned_rows
     == (old actions).size
 
+  spec rows = actions
   devices = devices_with_accounts(actions)
   var people = People { actions: Map(), unassigned_rows: 0 }
   for index, action in take actions {
@@ -59,7 +119,19 @@ pub fn identify(take actions: List<Action>) -> People {
       }
     }
 
-    if owner(action, devices) is some(person) {
+    invariant every person, history in people.actions {
+      history.size > 0 and history == rows[..index].filter(row => owns(person, row, rows))
+    }
+
+    invariant every row in rows[..index] {
+      every person: PersonId {
+        if owns(person, row, rows) { people.actions.has(person) }
+      }
+    }
+
+    invariant people.unassigned_rows == rows[..index].count(row => not has_owner(row, rows))
+
+    if owner(action, devices, proof_only(rows)) is some(person) {
       people.actions.get_or_insert(person, []).push(action)
     } else {
       people.unassigned_rows += 1
@@ -69,19 +141,33 @@ pub fn identify(take actions: List<Action>) -> People {
   people
 }
 
-fn devices_with_accounts(actions: [Action]) -> Map<Text, Device> {
-  claim every id, device in result {
-    every sign_in in device.sign_ins { was_seen(actions, sign_in.account, id) }
-  }
+spec fn lists_sign_ins(sign_ins: [SignIn], id: Str, actions: [Action]) -> Bool {
+  (every sign_in in sign_ins {
+    any action in actions {
+      action.device == id and action.account == sign_in.account and action.time == sign_in.time
+    }
+  })
+    and every action in actions {
+      if action.device == id and action.account is some(account) {
+        any sign_in in sign_ins { sign_in.time == action.time and sign_in.account == account }
+      }
+    }
+}
 
-  claim every action in actions {
-    if action.device is some(id) and action.account is not none { result.has(id) }
-  }
+spec fn describes_devices(devices: Map<Text, Device>, actions: [Action]) -> Bool {
+  (every id, device in devices { lists_sign_ins(device.sign_ins, id, actions) })
+    and every action in actions {
+      if action.device is some(id) and action.account is not none { devices.has(id) }
+    }
+}
+
+fn devices_with_accounts(actions: [Action]) -> Map<Text, Device> {
+  claim describes_devices(result, actions)
 
   var sign_ins = Map<Text, List<SignIn>>()
   for index, action in actions {
     invariant every id, seen in sign_ins {
-      every sign_in in seen { was_seen(actions, sign_in.account, id) }
+      seen.size > 0 and lists_sign_ins(seen, id, actions[..index])
     }
 
     invariant every done in actions[..index] {
@@ -95,10 +181,7 @@ fn devices_with_accounts(actions: [Action]) -> Map<Text, Device> {
 
   var devices = Map<Text, Device>()
   for id, seen in sign_ins {
-    invariant every done, device in devices {
-      every sign_in in device.sign_ins { was_seen(actions, sign_in.account, done) }
-    }
-
+    invariant every done, device in devices { lists_sign_ins(device.sign_ins, done, actions) }
     invariant every key, _ in sign_ins { _rest.has(key) or devices.has(key) }
 
     devices[id] = Device.new(seen)
@@ -108,7 +191,9 @@ fn devices_with_accounts(actions: [Action]) -> Map<Text, Device> {
 }
 
 fn Device.new(seen: [SignIn]) -> Device {
+  proved require seen.size > 0
   claim every sign_in in result.sign_ins { seen.has(sign_in) }
+  claim every sign_in in seen { result.sign_ins.has(sign_in) }
 
   var sign_ins = seen.sorted_by(sign_in => (sign_in.time, sign_in.account[..]))
   sign_ins.dedup()
@@ -116,7 +201,11 @@ fn Device.new(seen: [SignIn]) -> Device {
 }
 
 // A device only ever decides for an anonymous row, so it can't merge two accounts.
-fn owner(action: Action, devices: Map<Text, Device>) -> PersonId? {
+fn owner(action: Action, devices: Map<Text, Device>, rows: ProofOnly<List<Action>>) -> PersonId? {
+  proved require describes_devices(devices, rows)
+  claim every person: PersonId { (result == person) == owns(person, action, rows) }
+  claim if result is some(person) { owns(person, action, rows) and may_own(person, action, rows) }
+
   if action.account is some(account) { return :account(account) }
   id = try action.device
   device = devices.get(id) else return :visitor(id)
@@ -125,6 +214,15 @@ fn owner(action: Action, devices: Map<Text, Device>) -> PersonId? {
 
 // Returns the next account that's seen on the device, or its only one.
 fn Device.account_for_visit(self, time: Moment) -> Str? {
+  claim every account: Text {
+    (result == account)
+      == ((every sign_in in @sign_ins { sign_in.account == account }) or any next in @sign_ins {
+        next.account == account and next.time >= time and every other in @sign_ins {
+          if time <= other.time <= next.time { other.account == account }
+        }
+      })
+  }
+
   if not @is_shared { return (try @sign_ins.first()).account }
   index = @sign_ins.partition_point(sign_in => sign_in.time < time)
   next = try @sign_ins.get(index)
