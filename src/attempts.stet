@@ -50,9 +50,30 @@ pub spec fn Funnel.has_run_out(self, actions: [Action], moment: Moment) -> Bool 
   }
 }
 
+// Some valid attempt of this person's gets as far as `step`.
+pub spec fn Funnel.reaches(self, actions: [Action], step: Int) -> Bool {
+  any attempt: List<Moment> { attempt.size > step and @is_valid(attempt, actions) }
+}
+
+// The person's furthest attempt ends at `step`, and that's short of the finish.
+pub spec fn Funnel.stops_at(self, actions: [Action], step: Int) -> Bool {
+  step + 1 < @steps.size and @reaches(actions, step) and not @reaches(actions, step + 1)
+}
+
+pub spec fn Progress.describes(self, funnel: Funnel, actions: [Action], as_of: Moment) -> Bool {
+  @fits(funnel.steps.size)
+    and @attempt.size <= funnel.steps.size
+    and (every step in 0..funnel.steps.size {
+      (@attempt.size > step) == funnel.reaches(actions, step)
+    })
+    and (@outcome == :completed or (@outcome == :dropped) == funnel.has_run_out(actions, as_of))
+}
+
 // Returns none for someone who never did the first step.
 pub fn Funnel.progress(self, actions: [Action], as_of: Moment) -> Progress? {
   claim (result is not none) == @is_started(actions)
+  claim (result is not none) == @reaches(actions, 0)
+  claim if result is some(progress) { progress.describes(self, actions, as_of) }
   claim if result is some(progress) {
     @is_valid(progress.attempt, actions) and every other: List<Moment> {
       if @is_valid(other, actions) { other.size <= progress.attempt.size }

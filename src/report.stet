@@ -38,7 +38,12 @@ pub table Refusal | message: Str {
 }
 
 // What's known of one person who did the first step.
-data Journey { progress: Progress, cohort: Cohort, aftermath: Aftermath? }
+data Journey {
+  history: ProofOnly<List<Action>>,
+  progress: Progress,
+  cohort: Cohort,
+  aftermath: Aftermath?,
+}
 
 spec fn Report.narrows(self) -> Bool {
   tally.narrows(@overall)
@@ -49,6 +54,10 @@ spec fn Report.narrows(self) -> Bool {
 
 spec fn headcount<K: Key>(breakdown: Breakdown<K>) -> Int {
   breakdown.values().sum(counts => if counts.size > 0 { counts[0].reached } else { 0 })
+}
+
+spec fn Request.starters(self, everyone: People) -> [List<Action>] {
+  everyone.actions.values().filter(history => @funnel.is_started(history))
 }
 
 pub fn build(take actions: List<Action>, request: Request, now: Moment) -> Report {
@@ -71,11 +80,7 @@ fn summarize(everyone: People, request: Request, as_of: Moment, later_rows: Int)
   claim headcount(result.by_source) == result.overall[0].reached
   claim headcount(result.by_cohort) == result.overall[0].reached
 
-  // If nobody's time has run out, the report shows no dropouts.
-  claim every count in result.overall {
-    count.dropped
-      <= everyone.actions.values().count(history => request.funnel.has_run_out(history, as_of))
-  }
+  claim tally.are_right(result.overall, request.funnel, request.starters(everyone), as_of)
 
   funnel = request.funnel
   journeys = request.journeys(everyone, as_of)
@@ -85,7 +90,7 @@ fn summarize(everyone: People, request: Request, as_of: Moment, later_rows: Int)
   Report {
     funnel,
     as_of,
-    overall: tally.count_steps(started, funnel.steps.size),
+    overall: count_journeys(journeys, funnel, as_of),
     step_timings: List.filled_by(last_step, step => timing.between(started, step, step + 1)),
     total_timing: timing.between(started, 0, last_step),
     exits: List.filled_by(last_step, step => detours.exits_after(step, dropouts)),
@@ -99,10 +104,9 @@ fn summarize(everyone: People, request: Request, as_of: Moment, later_rows: Int)
 }
 
 fn Request.journeys(self, everyone: People, as_of: Moment) -> List<Journey> {
-  claim every journey in result { journey.progress.fits(@funnel.steps.size) }
+  claim every journey in result { journey.progress.describes(@funnel, journey.history, as_of) }
+  claim identical(result.map(journey => journey.history), @starters(everyone))
   claim result.size == everyone.actions.values().count(history => @funnel.is_started(history))
-  claim result.count(journey => journey.progress.outcome == :dropped)
-    <= everyone.actions.values().count(history => @funnel.has_run_out(history, as_of))
 
   var journeys = List<Journey>()
   for _, history in everyone.actions {
@@ -115,8 +119,7 @@ fn Request.journeys(self, everyone: People, as_of: Moment) -> List<Journey> {
 fn Request.journey(self, actions: [Action], as_of: Moment) -> Journey? {
   claim (result is not none) == @funnel.is_started(actions)
   claim if result is some(journey) {
-    journey.progress.fits(@funnel.steps.size)
-      and (journey.progress.outcome != :dropped or @funnel.has_run_out(actions, as_of))
+    identical(journey.history, actions) and journey.progress.describes(@funnel, actions, as_of)
   }
 
   progress = try @funnel.progress(actions, as_of)
@@ -126,7 +129,19 @@ fn Request.journey(self, actions: [Action], as_of: Moment) -> Journey? {
     :completed | :still_going => none
   }
 
-  Journey { progress, cohort, aftermath }
+  Journey { history: proof_only(actions), progress, cohort, aftermath }
+}
+
+// Only the claims read `as_of`.
+fn count_journeys(journeys: [Journey], funnel: Funnel, as_of: Moment) -> List<StepCount> {
+  proved require every journey in journeys {
+    journey.progress.describes(funnel, journey.history, as_of)
+  }
+
+  claim tally.narrows(result) and result[0].reached == journeys.size
+  claim tally.are_right(result, funnel, journeys.map(journey => journey.history), as_of)
+
+  tally.count_steps(journeys.map(journey => journey.progress), funnel.steps.size)
 }
 
 fn break_down<K: Key + Copy>(

@@ -1,5 +1,6 @@
 // Counts a group of people at each step.
-import ./attempts { Outcome, Progress }
+import ./activity { Action }
+import ./attempts { Funnel, Outcome, Progress }
 
 // Those who are still going or have dropped out are counted at the last step that they reached.
 pub data StepCount { reached: Int, still_going: Int, dropped: Int }
@@ -14,18 +15,35 @@ pub spec fn narrows(counts: [StepCount]) -> Bool {
   }
 }
 
+// These are the right counts for some people, who each have one history.
+pub spec fn are_right(
+  counts: [StepCount],
+  funnel: Funnel,
+  histories: [List<Action>],
+  as_of: Moment,
+) -> Bool {
+  counts.size == funnel.steps.size and every step, count in counts {
+    count.reached == histories.count(history => funnel.reaches(history, step))
+      and count.dropped == histories.count(
+        history => funnel.stops_at(history, step) and funnel.has_run_out(history, as_of)
+      )
+      and count.still_going == histories.count(
+        history => funnel.stops_at(history, step) and not funnel.has_run_out(history, as_of)
+      )
+  }
+}
+
 pub fn count_steps(people: [Progress], step_count: Size) -> List<StepCount> {
   proved require every person in people { person.fits(step_count) }
   claim result.size == step_count and narrows(result)
   claim if step_count > 0 { result[0].reached == people.size }
-  claim every count in result {
-    count.dropped <= people.count(person => person.outcome == :dropped)
-  }
-
   claim every step, count in result {
     count.reached == people.count(person => person.attempt.size > step)
       and count.dropped
         == people.count(person => person.attempt.size == step + 1 and person.outcome == :dropped)
+      and count.still_going == people.count(
+        person => person.attempt.size == step + 1 and person.outcome == :still_going
+      )
   }
 
   List.filled_by(step_count, step => StepCount {
