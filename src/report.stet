@@ -60,6 +60,35 @@ spec fn Request.starters(self, everyone: People) -> [List<Action>] {
   everyone.actions.values().filter(history => @funnel.is_started(history))
 }
 
+spec fn histories(journeys: [Journey]) -> [List<Action>] {
+  journeys.map(journey => journey.history)
+}
+
+// Everyone has a line, and each line has the right counts for the people with its key.
+spec fn is_broken_down<K: Key + Copy>(
+  breakdown: Breakdown<K>,
+  journeys: [Journey],
+  funnel: Funnel,
+  as_of: Moment,
+  key: fn(Cohort) -> K,
+) -> Bool {
+  (every journey in journeys { breakdown.has(key(journey.cohort)) })
+    and every label, counts in breakdown {
+      members = journeys.filter(journey => key(journey.cohort) == label)
+      tally.are_right(counts, funnel, histories(members), as_of)
+    }
+}
+
+// Each of these people is put in one cohort, which all three tables use. This doesn't say which.
+spec fn Report.breaks_down(self, starters: [List<Action>]) -> Bool {
+  any journeys: List<Journey> {
+    identical(histories(journeys), starters)
+      and is_broken_down(@by_week, journeys, @funnel, @as_of, cohort => cohort.week)
+      and is_broken_down(@by_source, journeys, @funnel, @as_of, cohort => cohort.source)
+      and is_broken_down(@by_cohort, journeys, @funnel, @as_of, cohort => cohort)
+  }
+}
+
 pub fn build(take actions: List<Action>, request: Request, now: Moment) -> Report {
   claim if succeeds { result.as_of <= now and result.narrows() }
 
@@ -81,6 +110,7 @@ fn summarize(everyone: People, request: Request, as_of: Moment, later_rows: Int)
   claim headcount(result.by_cohort) == result.overall[0].reached
 
   claim tally.are_right(result.overall, request.funnel, request.starters(everyone), as_of)
+  claim result.breaks_down(request.starters(everyone))
 
   funnel = request.funnel
   journeys = request.journeys(everyone, as_of)
@@ -94,9 +124,9 @@ fn summarize(everyone: People, request: Request, as_of: Moment, later_rows: Int)
     step_timings: List.filled_by(last_step, step => timing.between(started, step, step + 1)),
     total_timing: timing.between(started, 0, last_step),
     exits: List.filled_by(last_step, step => detours.exits_after(step, dropouts)),
-    by_week: break_down(journeys, funnel, cohort => cohort.week),
-    by_source: break_down(journeys, funnel, cohort => cohort.source),
-    by_cohort: break_down(journeys, funnel, cohort => cohort),
+    by_week: break_down(journeys, funnel, as_of, cohort => cohort.week),
+    by_source: break_down(journeys, funnel, as_of, cohort => cohort.source),
+    by_cohort: break_down(journeys, funnel, as_of, cohort => cohort),
     never_started: everyone.actions.size - started.size,
     later_rows,
     unassigned_rows: everyone.unassigned_rows,
@@ -105,7 +135,7 @@ fn summarize(everyone: People, request: Request, as_of: Moment, later_rows: Int)
 
 fn Request.journeys(self, everyone: People, as_of: Moment) -> List<Journey> {
   claim every journey in result { journey.progress.describes(@funnel, journey.history, as_of) }
-  claim identical(result.map(journey => journey.history), @starters(everyone))
+  claim identical(histories(result), @starters(everyone))
   claim result.size == everyone.actions.values().count(history => @funnel.is_started(history))
 
   var journeys = List<Journey>()
@@ -139,7 +169,7 @@ fn count_journeys(journeys: [Journey], funnel: Funnel, as_of: Moment) -> List<St
   }
 
   claim tally.narrows(result) and result[0].reached == journeys.size
-  claim tally.are_right(result, funnel, journeys.map(journey => journey.history), as_of)
+  claim tally.are_right(result, funnel, histories(journeys), as_of)
 
   tally.count_steps(journeys.map(journey => journey.progress), funnel.steps.size)
 }
@@ -147,9 +177,14 @@ fn count_journeys(journeys: [Journey], funnel: Funnel, as_of: Moment) -> List<St
 fn break_down<K: Key + Copy>(
   journeys: [Journey],
   funnel: Funnel,
+  as_of: Moment,
   key: fn(Cohort) -> K,
 ) -> Breakdown<K> {
-  proved require every journey in journeys { journey.progress.fits(funnel.steps.size) }
+  proved require every journey in journeys {
+    journey.progress.describes(funnel, journey.history, as_of)
+  }
+
+  claim is_broken_down(result, journeys, funnel, as_of, key)
   claim every _, counts in result { tally.narrows(counts) }
   claim headcount(result) == journeys.size
 
@@ -161,9 +196,17 @@ fn break_down<K: Key + Copy>(
     invariant headcount(breakdown) + _rest.entry_list().sum(group => group.value.size)
       == journeys.size
     invariant every done, _ in breakdown { not _rest.has(done) }
+    invariant every done, _ in groups { _rest.has(done) or breakdown.has(done) }
+    invariant every done, counts in breakdown {
+      tally.are_right(
+        counts,
+        funnel,
+        histories(journeys.filter(journey => key(journey.cohort) == done)),
+        as_of,
+      )
+    }
 
-    breakdown[label] =
-      tally.count_steps(members.map(journey => journey.progress), funnel.steps.size)
+    breakdown[label] = count_journeys(members, funnel, as_of)
   }
 
   breakdown
