@@ -56,8 +56,8 @@ spec fn headcount<K: Key>(breakdown: Breakdown<K>) -> Int {
   breakdown.values().sum(counts => if counts.size > 0 { counts[0].reached } else { 0 })
 }
 
-spec fn Request.starters(self, everyone: People) -> [List<Action>] {
-  everyone.actions.values().filter(history => @funnel.is_started(history))
+spec fn starters(everyone: People, funnel: Funnel) -> [List<Action>] {
+  everyone.actions.values().filter(history => funnel.is_started(history))
 }
 
 spec fn histories(journeys: [Journey]) -> [List<Action>] {
@@ -80,17 +80,71 @@ spec fn is_broken_down<K: Key + Copy>(
 }
 
 // Each of these people is put in one cohort, which all three tables use. This doesn't say which.
-spec fn Report.breaks_down(self, starters: [List<Action>]) -> Bool {
+spec fn Report.breaks_down(self, members: [List<Action>]) -> Bool {
   any journeys: List<Journey> {
-    identical(histories(journeys), starters)
+    identical(histories(journeys), members)
       and is_broken_down(@by_week, journeys, @funnel, @as_of, cohort => cohort.week)
       and is_broken_down(@by_source, journeys, @funnel, @as_of, cohort => cohort.source)
       and is_broken_down(@by_cohort, journeys, @funnel, @as_of, cohort => cohort)
   }
 }
 
+// Each of these people counts once: at the steps that they reached, or as never having started.
+spec fn Report.counts(self, everyone: People) -> Bool {
+  started = starters(everyone, @funnel)
+  tally.are_right(@overall, @funnel, started, @as_of)
+    and @breaks_down(started)
+    and @overall[0].reached == started.size
+    and @never_started == everyone.actions.size - started.size
+}
+
+// The report counts the people who own the rows up to its time. Every row is in one of their
+// histories, or in one of the two numbers of rows that were left out.
+spec fn Report.is_right_for(self, actions: [Action]) -> Bool {
+  rows = actions.filter(action => action.time <= @as_of)
+  @later_rows == actions.count(action => action.time > @as_of)
+    and @unassigned_rows == rows.count(row => not people.has_owner(row, rows))
+    and any everyone: People {
+      everyone.are_owners_of(rows)
+        and @counts(everyone)
+        and everyone.actions.values().sum(history => history.size) + @unassigned_rows + @later_rows
+          == actions.size
+    }
+}
+
+spec fn Report.adds_up(self) -> Bool {
+  headcount(@by_week) == @overall[0].reached
+    and headcount(@by_source) == @overall[0].reached
+    and headcount(@by_cohort) == @overall[0].reached
+}
+
+spec fn is_latest(moment: Moment, actions: [Action], now: Moment) -> Bool {
+  (any action in actions { action.time == moment })
+    and every action in actions { action.time <= moment or action.time > now }
+}
+
 pub fn build(take actions: List<Action>, request: Request, now: Moment) -> Report {
-  claim if succeeds { result.as_of <= now and result.narrows() }
+  claim fails
+    == if request.as_of is some(asked) {
+      asked > now
+    } else {
+      every action in old actions { action.time > now }
+    }
+
+  claim if succeeds {
+    result.as_of <= now
+      and if request.as_of is some(asked) {
+        result.as_of == asked
+      } else {
+        is_latest(result.as_of, old actions, now)
+      }
+  }
+
+  claim if succeeds {
+    result.funnel == request.funnel and result.is_right_for(old actions)
+  }
+
+  claim if succeeds { result.narrows() and result.adds_up() }
 
   as_of = report_time(actions, request.as_of, now)
   later_rows = actions.count(action => action.time > as_of)
@@ -99,18 +153,10 @@ pub fn build(take actions: List<Action>, request: Request, now: Moment) -> Repor
 }
 
 fn summarize(everyone: People, request: Request, as_of: Moment, later_rows: Int) -> Report {
-  claim result.as_of == as_of and result.narrows()
-
-  // Everyone who did the first step counts once, overall and in each breakdown.
-  claim result.overall[0].reached
-    == everyone.actions.values().count(history => request.funnel.is_started(history))
-
-  claim headcount(result.by_week) == result.overall[0].reached
-  claim headcount(result.by_source) == result.overall[0].reached
-  claim headcount(result.by_cohort) == result.overall[0].reached
-
-  claim tally.are_right(result.overall, request.funnel, request.starters(everyone), as_of)
-  claim result.breaks_down(request.starters(everyone))
+  claim identical(result.funnel, request.funnel) and result.as_of == as_of
+  claim result.later_rows == later_rows and result.unassigned_rows == everyone.unassigned_rows
+  claim result.counts(everyone)
+  claim result.narrows() and result.adds_up()
 
   funnel = request.funnel
   journeys = request.journeys(everyone, as_of)
@@ -135,7 +181,7 @@ fn summarize(everyone: People, request: Request, as_of: Moment, later_rows: Int)
 
 fn Request.journeys(self, everyone: People, as_of: Moment) -> List<Journey> {
   claim every journey in result { journey.progress.describes(@funnel, journey.history, as_of) }
-  claim identical(histories(result), @starters(everyone))
+  claim identical(histories(result), starters(everyone, @funnel))
   claim result.size == everyone.actions.values().count(history => @funnel.is_started(history))
 
   var journeys = List<Journey>()
