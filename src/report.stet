@@ -4,7 +4,7 @@ import ./activity { Action }
 import ./attempts { Funnel, Progress }
 import ./cohorts { Cohort, CohortRules }
 import ./detours { Aftermath, Exits }
-import ./people { People }
+import ./people { People, PersonId }
 import ./tally { StepCount }
 import ./timing { Timing }
 
@@ -118,6 +118,31 @@ spec fn Report.adds_up(self) -> Bool {
     and headcount(@by_cohort) == @overall[0].reached
 }
 
+// Whatever devices they share, two accounts that did the first step are never shown as one person.
+spec fn Report.merges_no_accounts(self, actions: [Action]) -> Bool {
+  every accounts: Set<Text> {
+    if every account in accounts {
+      any action in actions {
+        action.account == account and action.name == @funnel.steps[0] and action.time <= @as_of
+      }
+    } {
+      @overall[0].reached >= accounts.size
+    }
+  }
+}
+
+// While even the file's earliest attempt has time left, no step shows a dropout.
+spec fn Report.blames_nobody_early(self, actions: [Action]) -> Bool {
+  if every action in actions {
+    action.name != @funnel.steps[0]
+      or @as_of.micros() - action.time.micros() <= @funnel.limit.micros()
+  } {
+    every count in @overall { count.dropped == 0 }
+  } else {
+    true
+  }
+}
+
 spec fn is_latest(moment: Moment, actions: [Action], now: Moment) -> Bool {
   (any action in actions { action.time == moment })
     and every action in actions { action.time <= moment or action.time > now }
@@ -145,11 +170,17 @@ pub fn build(take actions: List<Action>, request: Request, now: Moment) -> Repor
   }
 
   claim if succeeds { result.narrows() and result.adds_up() }
+  claim if succeeds { result.merges_no_accounts(old actions) }
+  claim if succeeds { result.blames_nobody_early(old actions) }
 
   as_of = report_time(actions, request.as_of, now)
   later_rows = actions.count(action => action.time > as_of)
   actions.retain(action => action.time <= as_of)
-  summarize(people.identify(actions), request, as_of, later_rows)
+  spec rows = actions
+  everyone = people.identify(actions)
+  proof accounts_are_starters(everyone, rows, request.funnel)
+  proof starters_have_time(everyone, rows, request.funnel, as_of)
+  summarize(everyone, request, as_of, later_rows)
 }
 
 fn summarize(everyone: People, request: Request, as_of: Moment, later_rows: Int) -> Report {
@@ -267,4 +298,38 @@ fn report_time(actions: [Action], requested: Moment?, now: Moment) -> Moment {
   }
 
   actions.map(action => action.time).filter(moment => moment <= now).max() else fail Refusal.no_rows
+}
+
+proof fn accounts_are_starters(everyone: People, rows: [Action], funnel: Funnel) {
+  require everyone.are_owners_of(rows)
+  claim every accounts: Set<Text> {
+    if every account in accounts {
+      any row in rows { row.account == account and row.name == funnel.steps[0] }
+    } {
+      starters(everyone, funnel).size >= accounts.size
+    }
+  } by {
+    started = everyone.actions.entry_list().filter(entry => funnel.is_started(entry.value))
+    prove started.size == starters(everyone, funnel).size
+    ids = started.map(entry => entry.key)
+    prove every account in accounts {
+      everyone.actions.get(:account(account)) is some(history) and funnel.is_started(history)
+    } by {
+      prove every row in rows {
+        if row.account == account { people.owns(:account(account), row, rows) }
+      }
+    }
+
+    prove every account in accounts { ids.has(:account(account)) }
+    pigeonhole(accounts.keys(), account => PersonId.account(account), ids)
+  }
+}
+
+proof fn starters_have_time(everyone: People, rows: [Action], funnel: Funnel, as_of: Moment) {
+  require everyone.are_owners_of(rows)
+  claim if every row in rows {
+    row.name != funnel.steps[0] or as_of.micros() - row.time.micros() <= funnel.limit.micros()
+  } {
+    every history in starters(everyone, funnel) { not funnel.has_run_out(history, as_of) }
+  }
 }
