@@ -32,7 +32,13 @@ pub fn read_actions(bytes: [u8], layout: Layout) -> List<Action> {
   read_csv(text, layout) catch csv.ParseError(e) { fail line_error(e.line, "{e.kind.message()}") }
 }
 
+spec fn record_count(text: Str) -> Int {
+  csv.table_of(csv.without_bom(text, true), csv.guess_separator(text)).size
+}
+
 fn read_csv(text: Str, layout: Layout) -> List<Action> {
+  claim if succeeds { result.size == record_count(text) - 1 }  // The first is the header.
+
   var rows = csv.reader(text, csv.guess_separator(text)), actions = List<Action>()
   if not rows.next() { fail InputError { message: "the file is empty" } }
   header = rows.row.map(name => loose_name(name))
@@ -43,6 +49,10 @@ fn read_csv(text: Str, layout: Layout) -> List<Action> {
   layout.check_columns(field => positions[Int(field)] is not none)
 
   while rows.next() {
+    invariant not rows.is_exact() and rows.separator_byte() == csv.guess_separator(text)
+    invariant 1 + actions.size + csv.table_of(rows.remaining(), rows.separator_byte()).size
+      == record_count(text)
+
     if rows.row.size != header.size {
       problem = "it has {rows.row.size.with_noun("cell", "cells")}, and the header {header.size}"
       fail line_error(rows.line, problem)
@@ -60,6 +70,10 @@ fn loose_name(name: Str) -> Text { name.lower_ascii().replace("_", "").replace("
 
 // Lines may differ in their members, so a column is only missing if no line has it.
 fn read_json_lines(text: Str, layout: Layout) -> List<Action> {
+  claim if succeeds {
+    result.size == text.lines().count(line => not line.is_blank())
+  }
+
   paths = Field.all.map(field => layout.names_for(field))
   var actions = List<Action>(), seen = Set<Field>()
   for index, line in text.lines() {

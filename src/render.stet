@@ -8,6 +8,8 @@ import ./timing { Timing }
 import ./wording
 
 pub fn text(report: Report, local_zone: zone.Zone, max_detours: Size) -> Text {
+  claim result.ends_with(notes(report))
+
   sections = [
     summary(report, local_zone),
     steps_table(report),
@@ -162,6 +164,18 @@ fn completion_table(headings: [Text], groups: [Group]) -> Text {
 }
 
 fn notes(report: Report) -> Text {
+  claim if report.never_started > 0 {
+    result.contains("  {wording.people(report.never_started)} who never did step 1\n")
+  }
+
+  claim if report.later_rows > 0 {
+    result.contains("  {wording.rows(report.later_rows)} dated after")
+  }
+
+  claim if report.unassigned_rows > 0 {
+    result.contains("  {wording.rows(report.unassigned_rows)} with no ID")
+  }
+
   var lines = ""
   if report.never_started > 0 {
     lines += "  {wording.people(report.never_started)} who never did step 1\n"
