@@ -29,6 +29,11 @@ expect_text out '1 person started: 1 completed (100%)'
 cat events.csv | "$PROGRAM" - visit signup --within 7d > piped
 diff out piped
 
+if [ -c /dev/full ]; then
+  expect_exit 3 sh -c '"$PROGRAM" events.csv visit signup --within 7d > /dev/full'
+  expect_text err 'the output is incomplete'
+fi
+
 echo 'soon,visit,,d2' >> events.csv
 expect_exit 1 "$PROGRAM" events.csv visit signup --within 7d
 expect_text err 'line 4'
