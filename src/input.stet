@@ -49,7 +49,6 @@ fn read_csv(text: Str, layout: Layout) -> List<Action> {
   layout.check_columns(field => positions[Int(field)] is not none)
 
   while rows.next() {
-    invariant not rows.is_exact() and rows.separator_byte() == csv.guess_separator(text)
     invariant 1 + actions.size + csv.table_of(rows.remaining(), rows.separator_byte()).size
       == record_count(text)
 

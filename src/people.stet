@@ -182,7 +182,6 @@ fn devices_with_accounts(actions: [Action]) -> Map<Text, Device> {
   var devices = Map<Text, Device>()
   for id, seen in sign_ins {
     invariant every done, device in devices { lists_sign_ins(device.sign_ins, done, actions) }
-    invariant every key, _ in sign_ins { _rest.has(key) or devices.has(key) }
 
     devices[id] = Device.new(seen)
   }

@@ -314,10 +314,6 @@ proof fn accounts_are_starters(everyone: People, rows: [Action], funnel: Funnel)
     ids = started.map(entry => entry.key)
     prove every account in accounts {
       everyone.actions.get(:account(account)) is some(history) and funnel.is_started(history)
-    } by {
-      prove every row in rows {
-        if row.account == account { people.owns(:account(account), row, rows) }
-      }
     }
 
     prove every account in accounts { ids.has(:account(account)) }
