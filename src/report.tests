@@ -53,3 +53,11 @@ test "there's no report on the future, or on nothing" {
   expect build(sample(), request, now: hour(20)) fails :future_as_of
   expect build([], three_steps(), now: hour(20)) fails :no_rows
 }
+
+// Few random histories finish a funnel this long.
+test "the time from start to finish covers every step, and only those who finished" {
+  actions = sample() + [by_account("finished", "d", 7), by_account("stalled", "c", 5)]
+  request = Request { funnel: Funnel { steps: ["a", "b", "c", "d"], limit: 10h } }
+  expect build(actions, request, now: hour(20)).total_timing
+    == Timing { median: 7h, ninetieth_percentile: 7h }
+}
