@@ -72,21 +72,41 @@ It exits with 1 for a problem in the file, 2 for a bad command line or a file th
 and 3 if the output couldn't be written. A step that's nowhere in the file gets a warning.
 
 ## What's proved, and what's tested
-These are proved for every list of actions:
-- A signed-in row always goes to its own account and no other, so a shared device never merges two
-  accounts. An anonymous row can only go to an account that used its device, and a device that an
-  account used never counts as an extra visitor.
-- The attempt that's chosen for a person is one that they really made, in order and within the limit,
-  and none of their valid attempts goes further.
-- Someone who hasn't finished is marked as a dropout exactly when all their time limits have run out
-  by the report's time, which is never in the future.
-- Step 1 counts each person who did it once. The weeks add up to that number, and so do the sources.
-- No step has more people than the one before it, overall or in any week or source. The difference is
-  exactly the dropouts and those who are still going.
+The report's counts are proved against the rows that were read, for any rows, steps and limit. The
+claims are on `build`, in src/report.stet.
+- **Whose a row is.** A signed-in row is its own account's, so a shared device never merges two
+  accounts. An anonymous row joins its device's only account, or else the next one that's seen there
+  if there's no tie. A device with no account is one visitor. Any other row is left out.
+- **How far people got.** Each step counts exactly the people with a valid attempt that reaches it,
+  once each. Valid means steps that they really did, in order and within the limit.
+- **Who dropped out.** A step's dropouts are exactly the unfinished people whose furthest attempt ends
+  there and whose time limits have all run out. The others who end there are still going.
+- **No step has more people than the one before it,** and the difference is exactly those two groups.
+- **Weeks and sources.** Everyone who started is in one week and one source, and each line has the
+  exact counts for its people. Which week and source a person gets is only tested.
+- **What isn't counted.** Each row is one person's, or is in the number of rows that are too late or
+  have no clear owner. Each person is in step 1, or in the number who never did it.
+- **The report's time** is `--as-of`, or else the latest row that isn't in the future. Once the file
+  is read, the report is refused only if `--as-of` is in the future, or without it, if no row is left.
 
-The rest is only tested. Whole reports are compared with a slow, separate model on random histories.
-That covers which account gets an anonymous visit, which rows come too late to count, passing each
-person's attempt on to the counts, the times taken, the detours, and each person's week and source.
-The same histories show that shuffling or repeating rows changes nobody's result. Reading the file,
-the options and the printed text are tested by examples, and test/large.sh runs a million rows
-through the built program.
+Three more things are proved of reading and printing:
+- A file that's accepted gives one row for each CSV record after the header, or for each JSON line
+  that isn't blank.
+- The report's last section gives the number of rows that are too late, of rows with no clear owner
+  and of people who never started, unless that number is zero.
+- Two sources never get the same label. Control characters in a label are replaced afterwards, so two
+  could still look alike.
+
+The proofs cover runs that finish, and don't rule out a panic or running out of memory. Indexes,
+arithmetic, an empty list of steps and a limit of zero are checked at run time where they aren't
+proved.
+
+The rest is only tested:
+- **Against a slow, separate model,** on random histories with and without `--as-of`, `--signup` and
+  `--zone`: the times taken, the detours, and each person's week and source, as well as the counts.
+- **On the same kind of histories:** that the order of the rows doesn't change the printed text, that
+  repeating rows changes nobody's result, and that the counts of people are printed in the right
+  places. The whole command is run on them too, as CSV and as JSON Lines, which tests reading the
+  cells and options and passing them to the proved code.
+- **By examples:** finding columns, the formats of times, error messages, exit codes, percentages, and
+  how times taken and detours are printed. test/large.sh runs a million rows through the built program.
