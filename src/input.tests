@@ -73,6 +73,26 @@ test "in JSON Lines, a blank or a placeholder doesn't hide the value under anoth
   expect read_actions(line, Layout {}) == [ann_signs_up()]
 }
 
+test "in a CSV, an empty cell doesn't hide the value under another spelling of its heading" {
+  text = "time,event,user_id,userId,anonymous_id,anonymousId,source\n"
+    + "1772442000,sign up,,ann,NULL,d1,ads\n"
+  expect read_actions(text, Layout {}) == [ann_signs_up()]
+}
+
+test "an account_id with no user_id beside it might be a person or a company, so the user is asked" {
+  text = each(
+    "time,event,user_id,account_id\n1772442000,home,,acme\n",
+    "\n" + `{"time":1772442000,"event":"home","user_id":null,"account_id":"acme"}`,
+  )
+  expect problem_with(text)
+    == "line 2: it has an account_id but no user ID."
+      + " Use --account-column to say which of them stands for one person"
+
+  (column, account) = each(("user_id", none), ("account_id", some("acme")))
+  expect read_actions(text, Layout { columns: Map.of_pairs([(Field.account, "{column}")]) })
+    == [Action { time: hour(9), name: "home", account }]
+}
+
 test "an action may have a name that would be a placeholder for an ID" {
   line = `{"time":1772442000,"event":"none","action":"click","user_id":"none"}`
   expect read_actions(line, Layout {}) == [Action { time: hour(9), name: "none" }]
