@@ -1,3 +1,4 @@
+import random
 import ./helpers { hour }
 
 fn problem_with(text: [u8], layout: Layout = Layout {}) -> Text {
@@ -91,6 +92,43 @@ test "an account_id with no user_id beside it might be a person or a company, so
   (column, account) = each(("user_id", none), ("account_id", some("acme")))
   expect read_actions(text, Layout { columns: Map.of_pairs([(Field.account, "{column}")]) })
     == [Action { time: hour(9), name: "home", account }]
+}
+
+// Writes the same table as CSV and as JSON Lines. Each row also gets a time and an action.
+fn both_formats(headings: [Text], rows: [List<Text>]) -> List<Text> {
+  var csv_text = "time,event,{headings.join(",")}\n", json_text = ""
+  for row in rows {
+    csv_text += "1772442000,home,{row.join(",")}\n"
+    json_text += `{"time":1772442000,"event":"home"`
+    for column, cell in row { json_text += ",\"{headings[column]}\":\"{cell}\"" }
+    json_text += "}\n"
+  }
+
+  [csv_text, json_text]
+}
+
+test "no row's ID is overlooked, and people's IDs are never mixed with companies'" (seed: u64) {
+  var rng = random.new(seed), names: List<Text> = ["user_id", "userId", "account_id"]
+  rng.shuffle(edit names)
+  headings = names[..1 + rng.below(3)]
+  rows = List.filled_by(1 + rng.below(3), row => headings.map(heading => {
+    id = if heading == "account_id" { "company{row}" } else { "person{row}" }
+    if rng.below(2) == 0 { id } else if rng.below(2) == 0 { "" } else { "null" }
+  }))
+
+  kind = if headings == ["account_id"] { "company" } else { "person" }
+  ids = rows.map(row => row.first_where(cell => cell.starts_with(kind)).map(cell => "{cell}"))
+  would_lose_an_id = any index, row in rows {
+    ids[index] is none and row.any(cell => cell != "" and cell != "null")
+  }
+
+  for text in both_formats(headings, rows) {
+    if would_lose_an_id {
+      expect problem_with(text).contains("--account-column")
+    } else {
+      expect read_actions(text, Layout {}).map(action => action.account) == ids
+    }
+  }
 }
 
 test "an action may have a name that would be a placeholder for an ID" {
