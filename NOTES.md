@@ -41,8 +41,9 @@ SPEC.md is a short brief, so these were decided here. The owner may want them ot
 - A row with no action's name can link a device, date a signup or give a source, but isn't a detour.
 - A CSV may use commas, semicolons, tabs or bars, and its headings match whatever their case, spaces
   and underscores. JSON names match exactly, and a dot steps into an object.
-- A CSV uses one column for each field, even where its cell is empty. A JSON line uses the first of
-  the field's usual names whose value isn't missing.
+- A CSV uses one of each field's usual names, even where its cell is empty. If that name heads
+  several columns, as `user_id` and `userId` do, a row uses the first whose value isn't missing. A
+  JSON line uses the first of all the field's usual names whose value isn't missing.
 - People who haven't signed up are in the week "no signup", and those with no source in "(unknown)".
   Of two sources at the same instant, the one that sorts first wins.
 - A source whose own name contains "(unknown)" is a real source, and is printed in quotes.

@@ -48,6 +48,9 @@ to read standard input.
 | `anonymous_id` (optional) | `anonymousId`, `device_id`, `visitor_id` | `--device-column` |
 | `source` (optional) | `utm_source`, `properties.utm_source`, `context.campaign.source` | `--source-column` |
 
+An `account_id` often names a company. So if a file has user IDs too, and some row has only an
+`account_id`, you're asked to choose with `--account-column`.
+
 Times are ISO 8601, or Unix seconds, milliseconds or microseconds. A row that can't be read stops the
 report and names its line, since it might be the step that keeps someone from being a dropout.
 

@@ -15,6 +15,9 @@ pub table Field | usual_names: Str {
   source        | "source utm_source properties.utm_source context.campaign.source"
 }
 
+// This often names a company, so it only stands for a person in a file that has no user ID.
+const fallback_account = "account_id"
+
 pub data Layout { columns: Map<Field, Text> = Map(), local_zone: zone.Zone = zone.Zone.new_utc() }
 
 pub data InputError { message: Text }
@@ -42,11 +45,13 @@ fn read_csv(text: Str, layout: Layout) -> List<Action> {
   var rows = csv.reader(text, csv.guess_separator(text)), actions = List<Action>()
   if not rows.next() { fail InputError { message: "the file is empty" } }
   header = rows.row.map(name => loose_name(name))
-  positions = Field.all.map(field => {
-    layout.names_for(field).filter_map(name => header.find(loose_name(name))).first()
-  })
-
-  layout.check_columns(field => positions[Int(field)] is not none)
+  positions = Field.all.map(field => first_column(header, layout.names_for(field)))
+  layout.check_columns(field => not positions[Int(field)].is_empty())
+  fallback_positions = if layout.columns.has(:account) {
+    []
+  } else {
+    first_column(header, [fallback_account])
+  }
 
   while rows.next() {
     invariant 1 + actions.size + csv.table_of(rows.remaining(), rows.separator_byte()).size
@@ -57,11 +62,32 @@ fn read_csv(text: Str, layout: Layout) -> List<Action> {
       fail line_error(rows.line, problem)
     }
 
-    cells = positions.map(position => if position is some(at) { rows.row[at][..] } else { "" })
+    cells = Field.all.map(field => field.best_cell(rows.row, positions[Int(field)]))
+    if fallback_positions.any(at => Field.account.has_value(rows.row[at]))
+        and not Field.account.has_value(cells[Int(Field.account)]) {
+      fail unclear_account(rows.line)
+    }
+
     actions.push(layout.parse_action(cells, rows.line))
   }
 
   actions
+}
+
+// Finds the first of the names that the header has. It may be there in several spellings.
+fn first_column(header: [Text], names: [Text]) -> List<Int> {
+  wanted = names.map(name => loose_name(name)).first_where(name => header.has(name)) else return []
+  List.filled_by(header.size, at => at).filter(at => header[at] == wanted)
+}
+
+// Picks the first of those cells that has a value, if any has.
+fn Field.best_cell(self, row: [Text], positions: [Int]) -> Str {
+  if positions is [only] { return row[only] }
+  for at in positions {
+    if @has_value(row[at]) { return row[at] }
+  }
+
+  ""
 }
 
 // Makes "User ID", "userId" and "user_id" the same.
@@ -74,21 +100,32 @@ fn read_json_lines(text: Str, layout: Layout) -> List<Action> {
   }
 
   paths = Field.all.map(field => layout.names_for(field))
-  var actions = List<Action>(), seen = Set<Field>()
+  var actions = List<Action>(), seen = Seen {}
   for index, line in text.lines() {
     if line.is_blank() { continue }
-    cells = json_cells(line, paths, edit seen) catch e { fail line_error(index + 1, "{e}") }
-    if not seen.has(:time) { fail layout.missing_column(:time) }
+    cells = json_cells(line, index + 1, paths, edit seen) catch e {
+      fail line_error(index + 1, "{e}")
+    }
+
+    if not seen.fields.has(:time) { fail layout.missing_column(:time) }
     actions.push(layout.parse_action(cells.map(cell => cell[..]), index + 1))
   }
 
-  layout.check_columns(field => seen.has(field))
+  layout.check_columns(field => seen.fields.has(field))
+  if seen.has_user_id and seen.first_fallback_line is some(line) { fail unclear_account(line) }
   actions
+}
+
+// What the JSON lines so far have had. A member counts even if it's null.
+data Seen {
+  fields: Set<Field> = Set(),
+  has_user_id: Bool = false,
+  first_fallback_line: Int? = none,  // This line's account came from `fallback_account`.
 }
 
 // Takes each field from the first of its paths that has a value. A dot in a path steps into an
 // object.
-fn json_cells(line: Str, paths: [List<Text>], edit seen: Set<Field>) -> List<Text> {
+fn json_cells(line: Str, line_number: Int, paths: [List<Text>], edit seen: Seen) -> List<Text> {
   document = json.parse(line)
   _ = document.root().entries()  // This fails unless the line is an object.
   var cells = List.filled(Field.all.size, Text())
@@ -97,10 +134,16 @@ fn json_cells(line: Str, paths: [List<Text>], edit seen: Set<Field>) -> List<Tex
       var node = document.root()
       for name in path.split('.') { node = node.at(name) }
       if node.value() is :missing { continue }
-      seen.add(field)
+      seen.fields.add(field)
+      if field == :account and path != fallback_account { seen.has_user_id = true }
       if node.value() is :null { continue }
       cells[Int(field)] = if node.value() is :number(digits) { digits } else { node.text() }
-      if field.has_value(cells[Int(field)]) { break }
+      if not field.has_value(cells[Int(field)]) { continue }
+      if field == :account and path == fallback_account {
+        seen.first_fallback_line = seen.first_fallback_line else line_number
+      }
+
+      break
     }
   }
 
@@ -137,6 +180,13 @@ fn Layout.missing_column(self, field: Field) -> InputError {
   message = "there's no column called \"{@names_for(field)[0]}\"."
     + " Use --{field.name}-column to say which one has the {field.name}"
   InputError { message }
+}
+
+// Ignoring the ID could merge two accounts on one device, and using it could merge colleagues.
+fn unclear_account(line: Int) -> InputError {
+  problem = "it has an {fallback_account} but no user ID."
+    + " Use --account-column to say which of them stands for one person"
+  line_error(line, problem)
 }
 
 // There's a cell for each Field, which is empty if the file has no value for it.
