@@ -61,3 +61,28 @@ test "the time from start to finish covers every step, and only those who finish
   expect build(actions, request, now: hour(20)).total_timing
     == Timing { median: 7h, ninetieth_percentile: 7h }
 }
+
+fn source_counts(report: Report, source: Str) -> List<Int> {
+  counts = report.by_source.get(some("{source}")) else return []
+  counts.map(count => count.reached)
+}
+
+test "a reminder isn't credited with just those who came back and got further" {
+  var actions: List<Action> = [by_account("ann", "b", 51), by_account("ann", "c", 52)]
+  for account in ["ann", "bob", "cat"] {
+    actions.push(by_account(account, "a", 0))
+    actions.push(Action { ..by_account(account, "a", 50), source: "reminder" })
+  }
+
+  expect source_counts(build(actions, three_steps(), now: hour(99)), "reminder") == []
+}
+
+test "an ad is credited with all whom it brought back, and not just those who signed up" {
+  var actions: List<Action> = [Action { ..by_account("ann", "b", 2), device: "d1" }]
+  for device in ["d1", "d2", "d3"] {
+    actions.push(Action { name: "a", time: hour(0), device })
+    actions.push(Action { name: "a", time: hour(1), device, source: "ads" })
+  }
+
+  expect source_counts(build(actions, three_steps(), now: hour(99)), "ads") == [3, 1, 0]
+}
