@@ -1,3 +1,4 @@
+import random
 import ./helpers { hour }
 
 fn by_account(account: Str, name: Str, hours: Int) -> Action {
@@ -85,4 +86,24 @@ test "an ad is credited with all whom it brought back, and not just those who si
   }
 
   expect source_counts(build(actions, three_steps(), now: hour(99)), "ads") == [3, 1, 0]
+}
+
+// Otherwise a source's people would be picked by how well they did, and its rate would be wrong.
+test "nothing that someone does after arriving from a source changes their source" (seed: u64) {
+  var rng = random.new(seed)
+  actions = List.filled_by(12, _ => Action {
+    time: hour(rng.below(30)),
+    name: ["a", "a", "b", "c"][rng.below(4)],
+    account: if rng.below(4) == 0 { "ann" } else { none },
+    source: if rng.below(6) == 0 { "source {rng.below(2)}" } else { none },
+  })
+
+  signup_action: Text? = if rng.below(2) == 0 { "b" } else { none }
+  request = Request { ..three_steps(), cohort_rules: CohortRules { signup_action } }
+  for hours in 0..30 {
+    so_far = actions.filter(action => action.time <= hour(hours))
+    if so_far.all(action => action.source is none) { continue }
+    early = request.journey(so_far, hour(hours)) else continue
+    expect request.journey(actions, hour(99))?.cohort.source == early.cohort.source
+  }
 }
