@@ -67,8 +67,8 @@ The file is held in memory. Ten million rows (780 MB) took 8 seconds and 3.7 GB.
   person counts once for each detour. `--detours 10` lists more than the usual five.
 - **The signup week** starts on Monday, and is the one in which the account first appears.
   `--signup visited` dates it by that action instead.
-- **The source** is the first that's recorded for the person, up to their signup or the start of their
-  attempt, whichever is later.
+- **The source** is the first that's recorded for the person, unless by then they had both signed up
+  and done the first step. What they do afterwards never changes it.
 - **The time zone** is UTC. `--zone Europe/Paris` sets it for weeks and for times with no offset.
 
 It exits with 1 for a problem in the file, 2 for a bad command line or a file that can't be opened,

@@ -9,13 +9,12 @@ pub data Cohort { week: time.Date?, source: Text? }
 // With no `signup_action`, a person signs up when their account is first seen.
 pub data CohortRules { signup_action: Text? = none, local_zone: zone.Zone = zone.Zone.new_utc() }
 
-// `started` is when the person's furthest attempt began.
-pub fn CohortRules.cohort(self, actions: [Action], started: Moment) -> Cohort {
+pub fn CohortRules.cohort(self, actions: [Action], first_step: Str) -> Cohort {
   signed_up =
     actions.filter_map(action => if @is_signup(action) { action.time } else { none }).min()
   Cohort {
     week: signed_up.map(moment => @local_zone.to_local(moment).date.monday()),
-    source: first_source(actions, until: max(started, signed_up else started)),
+    source: @first_source(actions, first_step),
   }
 }
 
@@ -23,9 +22,12 @@ fn CohortRules.is_signup(self, action: Action) -> Bool {
   if @signup_action is some(name) { action.name == name } else { action.account is not none }
 }
 
-// A later source, such as a reminder mail, didn't bring the person in. It would also look better
-// than it is, since only those who stayed can have it. A tie goes by name, and not by row order.
-fn first_source(actions: [Action], until: Moment) -> Text? {
+// A source that comes after both signing up and starting, such as a reminder mail, didn't bring the
+// person in. Only earlier rows decide that, or a source could get just the people who did well.
+// A tie goes by name, and not by row order.
+fn CohortRules.first_source(self, actions: [Action], first_step: Str) -> Text? {
   (moment, source) = try actions.filter_map(action => (action.time, try action.source)).min()
-  if moment <= until { source } else { none }
+  had_signed_up = actions.any(action => action.time < moment and @is_signup(action))
+  had_started = actions.any(action => action.time < moment and action.name == first_step)
+  if had_signed_up and had_started { none } else { source }
 }

@@ -10,11 +10,11 @@ fn signup(hours: Int, source: Text? = none) -> Action {
 }
 
 fn week(actions: [Action], rules: CohortRules = CohortRules {}) -> Text {
-  "{rules.cohort(actions, hour(0)).week else return "none"}"
+  "{rules.cohort(actions, "visit").week else return "none"}"
 }
 
-fn source(actions: [Action], started: Int) -> Text? {
-  CohortRules {}.cohort(actions, hour(started)).source
+fn source(actions: [Action], first_step: Str) -> Text? {
+  CohortRules {}.cohort(actions, first_step).source
 }
 
 test "the week is the one in which the account is first seen, from Monday to Sunday" {
@@ -35,12 +35,13 @@ test "a named action can stand for signing up" {
 }
 
 test "the source is the earliest one, even from before signing up" {
-  expect source([signup(3, "mail"), visit(0), visit(2, "ads"), visit(1, "blog")], 3) == "blog"
-  expect source([visit(0), signup(3, "mail")], 0) == "mail"
-  expect source([visit(1, "blog"), visit(1, "ads")], 1) == "ads"
+  actions = [signup(3, "mail"), visit(0), visit(2, "ads"), visit(1, "blog")]
+  expect source(actions, "signup") == "blog"
+  expect source([visit(0), signup(3, "mail")], "visit") == "mail"
+  expect source([visit(1, "blog"), visit(1, "ads")], "visit") == "ads"
 }
 
 test "a source from after both signing up and starting isn't credited" {
-  expect source([signup(0), visit(1, "mail")], 0) is none
-  expect source([signup(0), visit(1, "mail")], 1) == "mail"
+  expect source([signup(0), visit(1, "mail")], "signup") is none
+  expect source([signup(0), visit(1, "mail")], "visit") == "mail"
 }

@@ -143,7 +143,9 @@ fn World.person(self, rows: [Row], report_day: Int) -> Person? {
   days = try attempts.min_by(attempt => (-attempt.size, attempt))
   signups = rows.filter(row => if @signup == "" { row.account != "" } else { row.name == @signup })
   signup = signups.map(row => row.day).min()
-  sourced = rows.filter(row => row.source != "" and row.day <= max(days[0], signup else 0))
+  first_start = try attempts.map(attempt => attempt[0]).min()
+  sourced =
+    rows.filter(row => row.source != "" and row.day <= max(first_start, signup else row.day))
   Person {
     rows,
     days,
