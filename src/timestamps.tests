@@ -43,3 +43,7 @@ test "what's unclear is refused" {
 }
 
 test "no text panics" (text: Text) { _ = in_new_york(text) }
+
+test "a date and time with no separators isn't taken for milliseconds in 1976" {
+  expect in_utc("202603020900") is none
+}
