@@ -1,3 +1,4 @@
+import time
 import tzdata
 import ./helpers { hour }
 
@@ -46,4 +47,14 @@ test "no text panics" (text: Text) { _ = in_new_york(text) }
 
 test "a date and time with no separators isn't taken for milliseconds in 1976" {
   expect in_utc("202603020900") is none
+}
+
+// Ten or sixteen such digits are also a Unix time after 2033, and a report leaves out the future.
+test "a date's digits never pass for some other day before 2033" (day: u16, minute: u16) {
+  moment = Moment.from_seconds(946_684_800) + 24h * (Int(day) % 36_500) + 1m * (Int(minute) % 1440)
+  digits = zone.Zone.new_utc().format("%Y%m%d%H%M%S", moment) + "000000"
+  for size in 8..=digits.size {
+    found = in_utc(digits[..size]) else continue
+    expect time.date(found) == time.date(moment) or time.date(found).year >= 2033
+  }
 }
