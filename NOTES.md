@@ -36,6 +36,7 @@ SPEC.md is a short brief, so these were decided here. The owner may want them ot
 - `--as-of` can't be in the future. A date alone, there or in the file, is the start of that day. An
   `--as-of` after the file's last row is taken as the user's word that nothing happened since.
 - A local time that the clocks repeat is read as the earlier one, and one that they skip as the later.
+- A Unix time before 1980 is refused, since it may be a date and time such as 202603020930.
 - Cells are trimmed. Actions, IDs and sources are then compared exactly, including case.
 - An ID or a source of `null`, `\N`, `undefined`, `none`, `nan` or `n/a`, in any case, is missing.
 - A row with no action's name can link a device, date a signup or give a source, but isn't a detour.

@@ -10,7 +10,7 @@ pub fn parse(text: Str, local_zone: zone.Zone) -> Moment? {
   }
 }
 
-// The number of digits gives the unit, for any time from 1973 to 2286. Other lengths are refused,
+// The number of digits gives the unit, for any time from 1980 to 2286. Other lengths are refused,
 // so that a date such as 20260302 or a row number isn't taken for a moment in 1970.
 table places_to_microseconds(digit_count: Int) -> Int? {
   9..=10  => 6
@@ -19,11 +19,15 @@ table places_to_microseconds(digit_count: Int) -> Int? {
   else    => none
 }
 
+// As a Unix time, a date and time such as 202603020930 would be in the 1970s.
+const start_of_1980 = Moment.from_seconds(315_532_800)
+
 fn parse_unix_time(text: Str) -> Moment? {
   (whole, after_point) = text.cut('.')
   places = try places_to_microseconds(whole.size)
   fraction = after_point else ""
   if not fraction.bytes.all(byte => byte.is_digit()) { return none }
   micros = "{whole}{fraction.first_bytes(places).pad_end(places, '0')}"
-  Moment.checked_from_micros(try micros.parse_digits(10))
+  moment = try Moment.checked_from_micros(try micros.parse_digits(10))
+  if moment >= start_of_1980 { moment } else { none }
 }

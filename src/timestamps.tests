@@ -58,3 +58,9 @@ test "a date's digits never pass for some other day before 2033" (day: u16, minu
     expect time.date(found) == time.date(moment) or time.date(found).year >= 2033
   }
 }
+
+test "Unix times are read from 1980 on" {
+  zeros = each("", "000", "000000")
+  expect in_utc("315532800{zeros}") == Moment.from_seconds(315_532_800)
+  expect in_utc("315532799{zeros}") is none
+}
