@@ -114,3 +114,18 @@ test "the order of the rows doesn't change the printed text" (seed: u64) {
   expect text(world.real_report(), world.local_zone(), max_detours)
     == text(numbers, world.local_zone(), max_detours)
 }
+
+test "a very long source is printed whole, and doesn't widen the other lines" {
+  long = "b".repeat(1000)
+  actions = ["ads", long, "mail"].map(source => {
+    Action { time: hour(0), name: "a", account: "{source}", source: "{source}" }
+  })
+
+  expect printed(actions).ends_with("""
+    Source  Step 1  Step 2  Completed  Dropped  Still going
+    ads          1       0         0%        0            1
+    {long}  1  0  0%  0  1
+    mail         1       0         0%        0            1
+
+    """)
+}
