@@ -129,3 +129,18 @@ test "a very long source is printed whole, and doesn't widen the other lines" {
 
     """)
 }
+
+test "a long name from the file only lengthens the lines that it's on" (seed: u64) {
+  var rng = random.new(seed)
+  var world = random_world(edit rng)
+  long = "long" + ["x", "界", "\t", "\u{301}"][rng.below(4)].repeat(1000)
+  for edit row in world.rows {
+    if row.name == "x" { row.name = long }
+    if row.source == "ads" { row.source = long }
+  }
+
+  numbers = world.real_report() catch _ { return }
+  for line in text(numbers, world.local_zone(), max_detours: 5).lines() {
+    expect line.size < 120 or line.contains("long")
+  }
+}
