@@ -51,3 +51,4 @@ SPEC.md is a short brief, so these were decided here. The owner may want them ot
 - The table by both week and source is left out if there's only one week or only one source.
 - Percentages include people who are still going, and never round to 0% or 100% unless that's exact.
 - Times taken show their two largest units, rounded down.
+- A name of over 200 bytes is printed whole, but its line isn't aligned with the rest of the table.

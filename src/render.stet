@@ -193,11 +193,29 @@ fn notes(report: Report) -> Text {
   if lines.is_empty() { "" } else { "Not counted\n{lines}" }
 }
 
+// Any visitor can make up a source, so a row with a longer cell than this isn't lined up with the
+// rest. It would pad every one of them to its own width.
+const max_aligned_bytes = 200
+
+fn fits_table(row: [Text]) -> Bool { row.all(cell => cell.size <= max_aligned_bytes) }
+
 // Labels are aligned left, and the numbers that follow them right.
 fn aligned(rows: [List<Text>], label_columns: Int) -> Text {
   alignments = List.filled_by(rows[0].size, column => {
     if column < label_columns { unicode.Align.left } else { unicode.Align.right }
   })
 
-  unicode.format_table(rows, alignments)
+  table_text = unicode.format_table(rows.filter(row => fits_table(row)), alignments)
+  table_lines = table_text.lines()
+  var output = "", next_line = 0
+  for row in rows {
+    if fits_table(row) {
+      output += "{table_lines[next_line]}\n"
+      next_line += 1
+    } else {
+      output += unicode.format_table([row], alignments)
+    }
+  }
+
+  output
 }
