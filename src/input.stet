@@ -23,6 +23,10 @@ pub data Layout { columns: Map<Field, Text> = Map(), local_zone: zone.Zone = zon
 pub data InputError { message: Text }
 
 pub fn read_actions(bytes: [u8], layout: Layout) -> List<Action> {
+  claim if succeeds {
+    bytes.utf8() is some(whole) and result.size == row_count(whole.trim_prefix("\u{feff}"))
+  }
+
   decoded = bytes.utf8() else fail InputError { message: "the file isn't UTF-8 text" }
   text = decoded.trim_prefix("\u{feff}")
   if text.trim_start().starts_with("\{") { return read_json_lines(text, layout) }
@@ -33,6 +37,14 @@ pub fn read_actions(bytes: [u8], layout: Layout) -> List<Action> {
   }
 
   read_csv(text, layout) catch csv.ParseError(e) { fail line_error(e.line, "{e.kind.message()}") }
+}
+
+spec fn row_count(text: Str) -> Int {
+  if text.trim_start().starts_with("\{") {
+    text.lines().count(line => not line.is_blank())
+  } else {
+    record_count(text) - 1
+  }
 }
 
 spec fn record_count(text: Str) -> Int {
