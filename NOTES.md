@@ -8,12 +8,29 @@ SPEC.md is a short brief, so these were decided here. The owner may want them ot
   says how many rows that cost. Guessing could credit one person with another's step, and calling
   it a new visitor could count someone twice.
 - **When is "now"?** It's the file's latest row, and not the clock, since the file can't show what
-  people did after it was exported. Rows dated in the future are left out, so that one wrong clock
-  can't run out everyone's time.
+  people did after it was exported. Rows dated in the future are left out. But a wrong date between
+  the export and today is believed: one row from December 2025 in example/events.csv turns all 15
+  who are still going into dropouts. `--as-of` mends that, and could be made required.
+- **Should `--as-of` use later sign-ins to tell who's who?** It doesn't, so the report is the one
+  that you'd have had then. If Bob browses on Ann's device before that time, and first signs in
+  after it, Ann gets his steps. Using later rows would mend that, but change past reports.
 - **Is someone a dropout if their furthest attempt has run out, but a shorter one hasn't?** No. They
   count at their furthest step, as still going.
 - **What is a signup, if it isn't the first step?** It's the first row that carries the person's
   account ID, unless `--signup` names an action.
+- **Does a source count if it isn't on someone's first visit?** Yes, unless they had already both
+  signed up and started, since many files only record it at signup. In such a file, every source
+  shows 100% as far as the signup. The alternative is to count only the first visit's source.
+- **Which IDs mean "nobody"?** Only the placeholders listed below. `0`, `NA` and `guest` could be real,
+  so they're taken as IDs, and a file that uses one for signed-out rows shows them as one person.
+  An option could name more placeholders.
+- **Should the report say which columns it used?** It doesn't. If people's IDs are under an unusual
+  name such as `email`, an empty `user_id` makes everyone anonymous, and a company's `account_id`
+  makes colleagues one person. Neither gets a warning.
+- **Are `anonymous_id` and `device_id` the same kind of ID?** A CSV with both uses only the first. A
+  JSON line uses whichever it has, so a visitor with both on one line, and only `device_id` on
+  another, counts twice unless `--device-column` is given. Refusing that would also refuse files
+  that mix web and app events.
 
 ## Rules that must always hold
 1. Each person counts once, however many devices, attempts or repeated rows they have.

@@ -96,7 +96,8 @@ Three more things are proved of reading and printing:
 - A file that's accepted gives one row for each CSV record after the header, or for each JSON line
   that isn't blank.
 - The report's last section gives the number of rows that are too late, of rows with no clear owner
-  and of people who never started, unless that number is zero.
+  and of people who never started, unless that number is zero. Writing a number as text, as in
+  "1,200 rows", is only tested.
 - Two sources never get the same label. Control characters in a label are replaced afterwards, so two
   could still look alike.
 
@@ -111,5 +112,8 @@ The rest is only tested:
   repeating rows changes nobody's result, and that the counts of people are printed in the right
   places. The whole command is run on them too, as CSV and as JSON Lines, which tests reading the
   cells and options and passing them to the proved code.
+- **On other random input:** that no mix of the usual account columns loses an ID or takes a company
+  for a user, that a source never depends on what someone did later, and that a long name only
+  lengthens its own lines.
 - **By examples:** finding columns, the formats of times, error messages, exit codes, percentages, and
   how times taken and detours are printed. test/large.sh runs a million rows through the built program.

@@ -290,7 +290,7 @@ fn break_down<K: Key + Copy>(
 }
 
 // The file can't show what happened after it was exported, so time stops at its latest row. A row
-// from a device whose clock is years ahead mustn't run out everyone's time.
+// that's dated after `now` must be wrong, and mustn't run out everyone's time.
 fn report_time(actions: [Action], requested: Moment?, now: Moment) -> Moment {
   if requested is some(as_of) {
     if as_of > now { fail Refusal.future_as_of }
