@@ -214,3 +214,48 @@ test "the command prints the same report from either format, in any order" (seed
     }
   })
 }
+
+fn warnings_with(word: Str, result: CommandResult) -> List<Text> {
+  result.stderr.lines().filter(line => line.contains(word)).map(line => "{line}")
+}
+
+test "one visitor's wrong date gets a warning, and the report stays as it was" with scenarios {
+  input = """
+    timestamp,event,user_id,anonymous_id,source
+    2025-03-03T09:00:00Z,signed_up,ann,d1,
+    2025-03-03T10:00:00Z,created_project,ann,d1,
+    2025-03-04T09:00:00Z,signed_up,bob,d2,
+    2025-03-05T09:00:00Z,signed_up,cy,d3,
+    2025-12-01T08:00:00Z,visited,,d9,
+    2025-12-01T08:02:00Z,read_docs,,d9,
+    """
+  expected = """
+    Signup funnel as of 2025-12-01 08:02 UTC, with a time limit of 7d
+    3 people started: 1 completed (33%), 2 dropped out, 0 still going
+
+    Step                People  Of all  Of prior  Dropped  Still going
+    1. signed_up             3    100%         -        2            0
+    2. created_project       1     33%       33%        -            -
+
+    Time taken                    Median  90% within
+    signed_up to created_project      1h          1h
+
+    Instead of created_project, after signed_up  People  Of 2 dropped
+    (nothing more within the limit)                   2          100%
+
+    Signup week  Step 1  Step 2  Completed  Dropped  Still going
+    2025-03-03        3       1        33%        2            0
+
+    Source     Step 1  Step 2  Completed  Dropped  Still going
+    (unknown)       3       1        33%        2            0
+
+    Not counted
+      1 person who never did step 1
+
+    """
+  with_tool(() => {
+    result = run_command("- signed_up created_project --within 7d", input: input)
+    expect result.stdout == expected and result.exit_code == 0
+    expect warnings_with("--as-of", result) is [warning] and warning.contains("2025-03-05 09:00")
+  })
+}
