@@ -259,3 +259,41 @@ test "one visitor's wrong date gets a warning, and the report stays as it was" w
     expect warnings_with("--as-of", result) is [warning] and warning.contains("2025-03-05 09:00")
   })
 }
+
+test "the report's time is doubted just when at most one person is near it" (seed: u64)
+    with scenarios {
+  var rng = random.new(seed)
+  var world = World { ..random_world(edit rng), today: 364 }
+  for edit row in world.rows {  // A few rows straggle after the rest, or are in the future.
+    if rng.below(15) == 0 { row.day = [17, 18, 19, 20, 21, 9000][rng.below(6)] }
+  }
+
+  world.rows.push(Row { day: rng.below(22), name: "x", account: "", device: "d1", source: "" })
+  with_tool(() => {
+    warnings = warnings_with("--as-of", run_command(world.command_line(), input: world.csv_file()))
+    if world.day_before_gap() is some(day) {
+      shown = world.local_zone().format("%F %H:%M %Z", world.moment(day))
+      expect warnings is [warning] and warning.contains(shown)
+    } else {
+      expect warnings == []
+    }
+  })
+}
+
+test "one row long after the rest is always noticed, and its warning undoes the harm" (seed: u64)
+    with scenarios {
+  var rng = random.new(seed)
+  var world = World { ..random_world(edit rng), today: 364, as_of: none }
+  world.rows.push(Row { day: 15, name: "a", account: "ann", device: "d1", source: "" })
+  right = render.text(world.real_report(), world.local_zone(), max_detours: 5)
+  world.rows.push(Row { ..world.rows[rng.below(world.rows.size)], day: 19 + rng.below(300) })
+  with_tool(() => {
+    warnings = warnings_with("--as-of", run_command(world.command_line(), input: world.csv_file()))
+    expect warnings.size == 1
+    advice = warnings[0].cut_text("--as-of").1 else ""
+    mended = run_command("{world.command_line()} --as-of {advice}", input: world.csv_file())
+    expect counted_part(mended.stdout) == counted_part(right)
+  })
+}
+
+fn counted_part(report: Str) -> Str { report.cut_text("\nNot counted").0 }

@@ -116,6 +116,16 @@ fn model_owner(row: Row, rows: [Row]) -> Text? {
   "account {next[0].account}"
 }
 
+// Returns the day that a warning about the report's time should give, if there should be one.
+pub fn World.day_before_gap(self) -> Int? {
+  if @as_of is not none { return none }
+  day = try @report_day()
+  rows = @rows.filter(row => row.day <= day)
+  recent = rows.filter(row => day - row.day <= 3).filter_map(row => model_owner(row, rows))
+  if Set.of(recent).size > 1 { return none }
+  rows.map(row => row.day).filter(other => day - other > 3).max()
+}
+
 // Lists the days of every valid attempt, of every length.
 fn World.all_attempts(self, rows: [Row]) -> List<List<Int>> {
   var found = List<List<Int>>(), partial: List<List<Int>> = [[]]
