@@ -7,10 +7,6 @@ SPEC.md is a short brief, so these were decided here. The owner may want them ot
   that device. If there's no next account, or two at the same instant, it's left out, and the report
   says how many rows that cost. Guessing could credit one person with another's step, and calling
   it a new visitor could count someone twice.
-- **When is "now"?** It's the file's latest row, and not the clock, since the file can't show what
-  people did after it was exported. Rows dated in the future are left out. But a wrong date between
-  the export and today is believed: one row from December 2025 in example/events.csv turns all 15
-  who are still going into dropouts. `--as-of` mends that, and could be made required.
 - **Should `--as-of` use later sign-ins to tell who's who?** It doesn't, so the report is the one
   that you'd have had then. If Bob browses on Ann's device before that time, and first signs in
   after it, Ann gets his steps. Using later rows would mend that, but change past reports.
@@ -41,6 +37,7 @@ SPEC.md is a short brief, so these were decided here. The owner may want them ot
    within the limit.
 6. The order of the file's rows doesn't change the report.
 7. No row is left out without my being told.
+8. A warning changes neither the report nor the exit code.
 
 ## Other rules
 - A step at the last instant of the limit counts, and at that instant the person is still going.
@@ -50,6 +47,9 @@ SPEC.md is a short brief, so these were decided here. The owner may want them ot
 - A detour has to be strictly later than the last step. Repeating an earlier step is a detour.
 - If only one account ever used a device, its anonymous visits after the last sign-in join it too.
 - Rows after the report's time are left out altogether, even for joining visits to accounts.
+- `--as-of` is optional. Without it, rows dated in the future are left out, and any other date is
+  believed, even if it gets a warning.
+- For the warning about a wrong date, a row with no clear owner is no person, but can be the older row.
 - `--as-of` can't be in the future. A date alone, there or in the file, is the start of that day. An
   `--as-of` after the file's last row is taken as the user's word that nothing happened since.
 - A local time that the clocks repeat is read as the earlier one, and one that they skip as the later.

@@ -72,7 +72,17 @@ The file is held in memory. Ten million rows (780 MB) took 8 seconds and 3.7 GB.
 - **The time zone** is UTC. `--zone Europe/Paris` sets it for weeks and for times with no offset.
 
 It exits with 1 for a problem in the file, 2 for a bad command line or a file that can't be opened,
-and 3 if the output couldn't be written. A step that's nowhere in the file gets a warning.
+and 3 if the output couldn't be written.
+
+## Warnings
+Each is a line on standard error, after the report, and changes neither the report nor the exit code.
+The file can't settle these questions, so each rule is simple, and has a limit.
+- **A step that's nowhere in the file,** or a `--signup` action that isn't, may be mistyped.
+- **One wrong date** after the rest becomes the report's time, and turns those who are still going
+  into dropouts. Without `--as-of`, you're warned if at most one person has rows in the 72 hours up
+  to the report's time, both ends included, and the file has an older row. The warning gives the
+  latest older row's time, for `--as-of`. It misses a wrong date that's within 72 hours of a second
+  person's row, right or wrong, and it also appears for a file that really is that quiet.
 
 ## What's proved, and what's tested
 The report's counts are proved against the rows that were read, for any rows, steps and limit. The

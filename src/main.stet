@@ -8,6 +8,7 @@ import tzdata
 import zone
 import ./attempts { Funnel, Steps, TimeLimit }
 import ./cohorts { CohortRules }
+import ./doubts
 import ./input { Field, InputError, Layout }
 import ./render
 import ./report { Refusal, Request }
@@ -76,7 +77,7 @@ fn Options.request(self, local_zone: zone.Zone) -> Request {
   request
 }
 
-data Output { text: Text, warning: Text? }
+data Output { text: Text, warnings: List<Text> }
 
 fn run(options: Options) -> Output {
   layout = options.layout()
@@ -84,9 +85,14 @@ fn run(options: Options) -> Output {
   actions = input.read_actions(io.reader_or_stdin(options.file.path()).read_all(), layout)
   var wanted: List<Text> = copy options.steps
   if options.signup is some(name) { wanted.push(name) }
-  warning = typos.warning(wanted, actions)
+  var warnings = List<Text>()
+  if typos.warning(wanted, actions) is some(warning) { warnings.push(warning) }
   numbers = report.build(actions, request, Clock.now())
-  Output { text: render.text(numbers, layout.local_zone, options.detours), warning }
+  if numbers.before_gap is some(moment) {
+    warnings.push(doubts.gap_warning(moment, layout.local_zone))
+  }
+
+  Output { text: render.text(numbers, layout.local_zone, options.detours), warnings }
 }
 
 // Prints the message on standard error, with any control characters escaped, and returns the code.
@@ -110,6 +116,7 @@ fn main() -> u8 {
     return exit_with(3, "the output is incomplete: {e}")
   }
 
-  // This comes last, so that a long report doesn't scroll it away.
-  if output.warning is some(warning) { exit_with(0, "warning: {warning}") } else { 0 }
+  // These come last, so that a long report doesn't scroll them away.
+  for warning in output.warnings { Log.line("funnel: warning: {system.unquoted_line(warning)}") }
+  0
 }

@@ -16,6 +16,11 @@ const events = """
   2020-03-12 18:00,visit,,d3,ads
   """
 
+// Only one visitor is in the last three days of `events`.
+const gap_warning = "funnel: warning: at most one person has rows in the 72 hours up to the"
+  + " report's time, so a wrong date may have turned people into dropouts. The latest older row is"
+  + " at 2020-03-09 15:00 UTC. To end there, use --as-of 2020-03-09T15:00:00.000Z\n"
+
 fn with_tool(scene: fn()) {
   scenarios.run(main, autostart: false, files: [("events.csv", events)], scene)
 }
@@ -63,7 +68,7 @@ test "a whole report, from a file or from standard input" with scenarios {
   with_tool(() => {
     result =
       run_command("{each("events.csv", "-")} visit signup project --within 7d", input: events)
-    expect result == CommandResult { stdout: expected }
+    expect result == CommandResult { stdout: expected, stderr: gap_warning }
   })
 }
 
@@ -122,7 +127,7 @@ test "an action that's not in the file gets a warning, and still a report" with 
     expect result.stderr
       == `funnel: warning: the file has no action called "Signup" or "joined".`
         + ` Its commonest are "visit", "project", "signup", "pricing"`
-        + "\n"
+        + "\n{gap_warning}"
   })
 }
 

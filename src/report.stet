@@ -4,6 +4,7 @@ import ./activity { Action }
 import ./attempts { Funnel, Progress }
 import ./cohorts { Cohort, CohortRules }
 import ./detours { Aftermath, Exits }
+import ./doubts
 import ./people { People, PersonId }
 import ./tally { StepCount }
 import ./timing { Timing }
@@ -30,6 +31,7 @@ pub data Report {
   never_started: Int,  // These people are in the file, but never did the first step.
   later_rows: Int,     // These rows are dated after `as_of`.
   unassigned_rows: Int,
+  before_gap: Moment? = none,  // If `as_of` may be a wrong date, the other rows end at this time.
 }
 
 pub table Refusal | message: Str {
@@ -177,10 +179,15 @@ pub fn build(take actions: List<Action>, request: Request, now: Moment) -> Repor
   later_rows = actions.count(action => action.time > as_of)
   actions.retain(action => action.time <= as_of)
   spec rows = actions
+  older_time = doubts.latest_older_time(actions, as_of)
   everyone = people.identify(actions)
   proof accounts_are_starters(everyone, rows, request.funnel)
   proof starters_have_time(everyone, rows, request.funnel, as_of)
-  summarize(everyone, request, as_of, later_rows)
+  is_time_doubted = request.as_of is none and doubts.recent_people(everyone, as_of) <= 1
+  Report {
+    ..summarize(everyone, request, as_of, later_rows),
+    before_gap: if is_time_doubted { older_time } else { none },
+  }
 }
 
 fn summarize(everyone: People, request: Request, as_of: Moment, later_rows: Int) -> Report {

@@ -1,0 +1,25 @@
+// Signs that the file is misleading the report. The file can't settle them, so they're only warned
+// of, and never change a number.
+import zone
+import ./activity { Action }
+import ./people { People }
+
+// A report's time is doubted if at most one person has rows in this long before it.
+const recent_hours = 72
+
+fn is_recent(action: Action, as_of: Moment) -> Bool { as_of - action.time <= 1h * recent_hours }
+
+pub fn recent_people(everyone: People, as_of: Moment) -> Int {
+  everyone.actions.count((_, history) => history.any(action => is_recent(action, as_of)))
+}
+
+pub fn latest_older_time(actions: [Action], as_of: Moment) -> Moment? {
+  actions.filter_map(action => if is_recent(action, as_of) { none } else { action.time }).max()
+}
+
+// The option's value is exact, since a time that's cut to the minute would leave that row out.
+pub fn gap_warning(before_gap: Moment, local_zone: zone.Zone) -> Text {
+  "at most one person has rows in the {recent_hours} hours up to the report's time, so a wrong"
+    + " date may have turned people into dropouts. The latest older row is at"
+    + " {local_zone.format("%F %H:%M %Z", before_gap)}. To end there, use --as-of {before_gap}"
+}
