@@ -302,3 +302,112 @@ test "one row long after the rest is always noticed, and its warning undoes the 
 }
 
 fn counted_part(report: Str) -> Str { report.cut_text("\nNot counted").0 }
+
+const zero_ids = """
+  timestamp,event,user_id,anonymous_id,source
+  2025-03-03T09:00:00Z,visited,0,d1,ads
+  2025-03-03T09:05:00Z,signed_up,ann,d1,
+  2025-03-03T10:00:00Z,visited,0,d2,blog
+  2025-03-04T09:00:00Z,visited,guest,0,0
+  2025-03-04T09:15:00Z,signed_up,00,0,
+  """
+
+test "each ID that may mean signed out gets a warning, and is still an account" with scenarios {
+  expected = """
+    Signup funnel as of 2025-03-04 09:15 UTC, with a time limit of 7d
+    2 people started: 0 completed (0%), 0 dropped out, 2 still going
+
+    Step          People  Of all  Of prior  Dropped  Still going
+    1. visited         2    100%         -        0            2
+    2. signed_up       0      0%        0%        -            -
+
+    Time taken            Median  90% within
+    visited to signed_up       -           -
+
+    Signup week  Step 1  Step 2  Completed  Dropped  Still going
+    2025-03-03        2       0         0%        0            2
+
+    Source  Step 1  Step 2  Completed  Dropped  Still going
+    0            1       0         0%        0            1
+    ads          1       0         0%        0            1
+
+    Not counted
+      2 people who never did step 1
+
+    """
+  with_tool(() => {
+    result = run_command("- visited signed_up --within 7d", input: zero_ids)
+    expect result.stdout == expected and result.exit_code == 0
+    expect warnings_with("--signed-out", result) is [first, second]
+      and first.contains(`"0"`)
+      and second.contains(`"guest"`)
+  })
+}
+
+test "--signed-out can be repeated, and leaves devices, sources and 00 alone" with scenarios {
+  expected = """
+    Signup funnel as of 2025-03-04 09:15 UTC, with a time limit of 7d
+    3 people started: 2 completed (67%), 0 dropped out, 1 still going
+
+    Step          People  Of all  Of prior  Dropped  Still going
+    1. visited         3    100%         -        0            1
+    2. signed_up       2     67%       67%        -            -
+
+    Time taken            Median  90% within
+    visited to signed_up     10m         15m
+
+    Signup week  Step 1  Step 2  Completed  Dropped  Still going
+    2025-03-03        2       2       100%        0            0
+    no signup         1       0         0%        0            1
+
+    Source  Step 1  Step 2  Completed  Dropped  Still going
+    0            1       1       100%        0            0
+    ads          1       1       100%        0            0
+    blog         1       0         0%        0            1
+
+    Signup week  Source  Step 1  Step 2  Completed  Dropped  Still going
+    2025-03-03   0            1       1       100%        0            0
+    2025-03-03   ads          1       1       100%        0            0
+    no signup    blog         1       0         0%        0            1
+
+    """
+  with_tool(() => {
+    arguments = "- visited signed_up --within 7d --signed-out 0 --signed-out guest"
+    expect run_command(arguments, input: zero_ids) == CommandResult { stdout: expected }
+  })
+}
+
+test "--signed-out matches a JSON number, which then doesn't hide another ID" with scenarios {
+  input = """
+    \{"timestamp":"2025-03-03T09:00:00Z","event":"visited","user_id":0,"anonymous_id":"d1"}
+    \{"timestamp":"2025-03-03T09:10:00Z","event":"signed_up","user_id":0,"userId":17,"anonymous_id":"d1"}
+    \{"timestamp":"2025-03-03T11:00:00Z","event":"visited","user_id":0,"anonymous_id":"d2"}
+    \{"timestamp":"2025-03-03T12:00:00Z","event":"visited","user_id":0}
+    """
+  expected = """
+    Signup funnel as of 2025-03-03 12:00 UTC, with a time limit of 7d
+    2 people started: 1 completed (50%), 0 dropped out, 1 still going
+
+    Step          People  Of all  Of prior  Dropped  Still going
+    1. visited         2    100%         -        0            1
+    2. signed_up       1     50%       50%        -            -
+
+    Time taken            Median  90% within
+    visited to signed_up     10m         10m
+
+    Signup week  Step 1  Step 2  Completed  Dropped  Still going
+    2025-03-03        1       1       100%        0            0
+    no signup         1       0         0%        0            1
+
+    Source     Step 1  Step 2  Completed  Dropped  Still going
+    (unknown)       2       1        50%        0            1
+
+    Not counted
+      1 row with no ID, or from a shared device with no clear owner
+
+    """
+  with_tool(() => {
+    expect run_command("- visited signed_up --within 7d --signed-out 0", input: input)
+      == CommandResult { stdout: expected }
+  })
+}
