@@ -411,3 +411,72 @@ test "--signed-out matches a JSON number, which then doesn't hide another ID" wi
       == CommandResult { stdout: expected }
   })
 }
+
+// Writes the same table as CSV and as JSON Lines, where a plain integer is a number.
+fn both_formats(headings: [Text], rows: [List<Text>]) -> List<Text> {
+  var csv_text = "{headings.join(",")}\n", json_text = ""
+  for row in rows {
+    csv_text += "{row.join(",")}\n"
+    members = List.filled_by(row.size, at => {
+      is_number = row[at].to_int() is some(number) and "{number}" == row[at]
+      "\"{headings[at]}\":{if is_number { "{row[at]}" } else { "\"{row[at]}\"" }}"
+    })
+
+    json_text += "\{{members.join(",")}}\n"
+  }
+
+  [csv_text, json_text]
+}
+
+test "--signed-out does just what emptying those account cells does" (seed: u64) with scenarios {
+  var rng = random.new(seed), names: List<Text> = ["user_id", "userId", "account_id"]
+  rng.shuffle(edit names)
+  others: List<Text> = ["time", "event", "device_id", "source"]
+  headings = others + names[..1 + rng.below(3)]
+  ids: List<Text> = ["0", " 0 ", "00", "-1", "guest", "Guest", "7", "ann", ""]
+  signed_out = ids.filter(_ => rng.below(3) == 0)
+  rows = List.filled_by(1 + rng.below(6), _ => headings.map(heading => match heading {
+    "time" => "2020-03-0{1 + rng.below(9)}"
+    "event" => "step{rng.below(2)}"
+    else => ids[rng.below(ids.size)]
+  }))
+
+  var emptied = copy rows
+  for edit row in emptied {
+    for at in others.size..headings.size {
+      if signed_out.any(id => id.trim() == row[at].trim()) { row[at] = "" }
+    }
+  }
+
+  column = if rng.below(4) == 0 { "--account-column {names[0]}" } else { "" }
+  arguments = "- step0 step1 --within 2d {column}"
+  options = signed_out.map(id => "--signed-out '{id}'").join(" ")
+  with_tool(() => {
+    for format, input in both_formats(headings, rows) {
+      expect run_command("{arguments} {options}", input: input)
+        == run_command(arguments, input: both_formats(headings, emptied)[format])
+    }
+  })
+}
+
+test "an ID is doubted just when it's a likely placeholder that the report counts" (seed: u64)
+    with scenarios {
+  var rng = random.new(seed)
+  var world = World { ..random_world(edit rng), today: 364 }
+  doubtful: List<Text> = ["-1", "0", "ANONYMOUS", "Guest", "NA", "anonymous", "guest", "na"]
+  ids = doubtful + ["00", "1", "-10", "guests", "nat"]
+  for edit row in world.rows {
+    if rng.below(8) == 0 { row.account = ids[rng.below(ids.size)] }
+    if rng.below(8) == 0 { row.device = ids[rng.below(ids.size)] }
+    if rng.below(8) == 0 { row.day = 9000 }
+  }
+
+  world.rows.push(Row { day: 0, name: "a", account: "ann", device: "", source: "0" })
+  counted = world.rows.filter(row => row.day <= (world.as_of else world.today))
+  expected = doubtful.filter(id => counted.any(row => row.account == id))
+  with_tool(() => {
+    result = run_command(world.command_line(), input: world.csv_file())
+    expect warnings_with("--signed-out", result).map(line => "{line.split('"').list()[1]}")
+      == expected
+  })
+}
