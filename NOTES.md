@@ -17,9 +17,6 @@ SPEC.md is a short brief, so these were decided here. The owner may want them ot
 - **Does a source count if it isn't on someone's first visit?** Yes, unless they had already both
   signed up and started, since many files only record it at signup. In such a file, every source
   shows 100% as far as the signup. The alternative is to count only the first visit's source.
-- **Which IDs mean "nobody"?** Only the placeholders listed below. `0`, `NA` and `guest` could be real,
-  so they're taken as IDs, and a file that uses one for signed-out rows shows them as one person.
-  An option could name more placeholders.
 - **Should the report say which columns it used?** It doesn't. If people's IDs are under an unusual
   name such as `email`, an empty `user_id` makes everyone anonymous, and a company's `account_id`
   makes colleagues one person. Neither gets a warning.
@@ -38,6 +35,7 @@ SPEC.md is a short brief, so these were decided here. The owner may want them ot
 6. The order of the file's rows doesn't change the report.
 7. No row is left out without my being told.
 8. A warning changes neither the report nor the exit code.
+9. `--signed-out` gives exactly the report that I'd get by emptying those account cells.
 
 ## Other rules
 - A step at the last instant of the limit counts, and at that instant the person is still going.
@@ -56,6 +54,8 @@ SPEC.md is a short brief, so these were decided here. The owner may want them ot
 - A Unix time before 1980 is refused, since it may be a date and time such as 202603020930.
 - Cells are trimmed. Actions, IDs and sources are then compared exactly, including case.
 - An ID or a source of `null`, `\N`, `undefined`, `none`, `nan` or `n/a`, in any case, is missing.
+- The ID that's given to `--signed-out` is trimmed too. Each spelling of a likely placeholder gets its
+  own warning, unless it's only in rows after the report's time.
 - A row with no action's name can link a device, date a signup or give a source, but isn't a detour.
 - A CSV may use commas, semicolons, tabs or bars, and its headings match whatever their case, spaces
   and underscores. JSON names match exactly, and a dot steps into an object.

@@ -51,6 +51,10 @@ to read standard input.
 An `account_id` often names a company. So if a file has user IDs too, and some row has only an
 `account_id`, you're asked to choose with `--account-column`.
 
+If signed-out rows have an ID such as `0`, give `--signed-out 0`, once for each such ID. An account ID
+that equals it exactly, after trimming, counts as an empty cell. So it matches the JSON number `0`, but
+not `00` or `0.0`, and `guest` doesn't match `Guest`. Devices and sources aren't affected.
+
 Times are ISO 8601, or Unix seconds, milliseconds or microseconds. A row that can't be read stops the
 report and names its line, since it might be the step that keeps someone from being a dropout.
 
@@ -83,6 +87,9 @@ The file can't settle these questions, so each rule is simple, and has a limit.
   to the report's time, both ends included, and the file has an older row. The warning gives the
   latest older row's time, for `--as-of`. It misses a wrong date that's within 72 hours of a second
   person's row, right or wrong, and it also appears for a file that really is that quiet.
+- **An ID that may mean "signed out"** makes all such visitors one person. You're warned of each
+  account in the report that's `0`, `-1`, `NA`, `guest` or `anonymous`, in any case, and `--signed-out`
+  mends it. Any other stand-in, such as `unknown`, is missed, and a real account `0` is warned of too.
 
 ## What's proved, and what's tested
 The report's counts are proved against the rows that were read, for any rows, steps and limit. The

@@ -23,3 +23,25 @@ pub fn gap_warning(before_gap: Moment, local_zone: zone.Zone) -> Text {
     + " date may have turned people into dropouts. The latest older row is at"
     + " {local_zone.format("%F %H:%M %Z", before_gap)}. To end there, use --as-of {before_gap}"
 }
+
+// Unlike the values that are always missing, any of these could be a real account's ID.
+const likely_placeholders: [Str; 5] = ["0", "-1", "na", "guest", "anonymous"]
+
+fn is_likely_placeholder(id: Str) -> Bool {
+  likely_placeholders.any(placeholder => id.equals_no_case_ascii(placeholder))
+}
+
+// These are sorted, so that the order of the file's rows doesn't show.
+pub fn doubted_accounts(everyone: People) -> List<Text> {
+  var ids = List<Text>()
+  for person, _ in everyone.actions {
+    if person is :account(id) and is_likely_placeholder(id) { ids.push(id) }
+  }
+
+  ids.sorted()
+}
+
+pub fn account_warning(id: Str) -> Text {
+  "the account ID \"{id}\" is counted as one person."
+    + " If it means that nobody is signed in, use --signed-out {id}"
+}

@@ -18,7 +18,11 @@ pub table Field | usual_names: Str {
 // This often names a company, so it only stands for a person in a file that has no user ID.
 const fallback_account = "account_id"
 
-pub data Layout { columns: Map<Field, Text> = Map(), local_zone: zone.Zone = zone.Zone.new_utc() }
+pub data Layout {
+  columns: Map<Field, Text> = Map(),
+  local_zone: zone.Zone = zone.Zone.new_utc(),
+  signed_out: Set<Text> = Set(),  // These account IDs count as empty cells.
+}
 
 pub data InputError { message: Text }
 
@@ -74,9 +78,9 @@ fn read_csv(text: Str, layout: Layout) -> List<Action> {
       fail line_error(rows.line, problem)
     }
 
-    cells = Field.all.map(field => field.best_cell(rows.row, positions[Int(field)]))
-    if fallback_positions.any(at => Field.account.has_value(rows.row[at]))
-        and not Field.account.has_value(cells[Int(Field.account)]) {
+    cells = Field.all.map(field => layout.best_cell(field, rows.row, positions[Int(field)]))
+    if fallback_positions.any(at => layout.has_value(:account, rows.row[at]))
+        and not layout.has_value(:account, cells[Int(Field.account)]) {
       fail unclear_account(rows.line)
     }
 
@@ -93,10 +97,10 @@ fn first_column(header: [Text], names: [Text]) -> List<Int> {
 }
 
 // Picks the first of those cells that has a value, if any has.
-fn Field.best_cell(self, row: [Text], positions: [Int]) -> Str {
+fn Layout.best_cell(self, field: Field, row: [Text], positions: [Int]) -> Str {
   if positions is [only] { return row[only] }
   for at in positions {
-    if @has_value(row[at]) { return row[at] }
+    if @has_value(field, row[at]) { return row[at] }
   }
 
   ""
@@ -115,7 +119,7 @@ fn read_json_lines(text: Str, layout: Layout) -> List<Action> {
   var actions = List<Action>(), seen = Seen {}
   for index, line in text.lines() {
     if line.is_blank() { continue }
-    cells = json_cells(line, index + 1, paths, edit seen) catch e {
+    cells = layout.json_cells(line, index + 1, paths, edit seen) catch e {
       fail line_error(index + 1, "{e}")
     }
 
@@ -137,7 +141,13 @@ data Seen {
 
 // Takes each field from the first of its paths that has a value. A dot in a path steps into an
 // object.
-fn json_cells(line: Str, line_number: Int, paths: [List<Text>], edit seen: Seen) -> List<Text> {
+fn Layout.json_cells(
+  self,
+  line: Str,
+  line_number: Int,
+  paths: [List<Text>],
+  edit seen: Seen,
+) -> List<Text> {
   document = json.parse(line)
   _ = document.root().entries()  // This fails unless the line is an object.
   var cells = List.filled(Field.all.size, Text())
@@ -150,7 +160,7 @@ fn json_cells(line: Str, line_number: Int, paths: [List<Text>], edit seen: Seen)
       if field == :account and path != fallback_account { seen.has_user_id = true }
       if node.value() is :null { continue }
       cells[Int(field)] = if node.value() is :number(digits) { digits } else { node.text() }
-      if not field.has_value(cells[Int(field)]) { continue }
+      if not @has_value(field, cells[Int(field)]) { continue }
       if field == :account and path == fallback_account {
         seen.first_fallback_line = seen.first_fallback_line else line_number
       }
@@ -162,10 +172,12 @@ fn json_cells(line: Str, line_number: Int, paths: [List<Text>], edit seen: Seen)
   cells
 }
 
-fn Field.has_value(self, cell: Str) -> Bool {
-  match self {
-    :time | :event => not unicode.trim(cell).is_empty()
-    :account | :device | :source => not is_missing(unicode.trim(cell))
+fn Layout.has_value(self, field: Field, cell: Str) -> Bool {
+  value = unicode.trim(cell)
+  match field {
+    :time | :event => not value.is_empty()
+    :account => not is_missing(value) and not @signed_out.has(value)
+    :device | :source => not is_missing(value)
   }
 }
 
@@ -209,9 +221,9 @@ fn Layout.parse_action(self, cells: [Str], line: Int) -> Action {
   Action {
     time,
     name: unicode.trim(cells[Int(Field.event)]),
-    account: optional_cell(cells[Int(Field.account)]),
-    device: optional_cell(cells[Int(Field.device)]),
-    source: optional_cell(cells[Int(Field.source)]),
+    account: @optional_cell(:account, cells),
+    device: @optional_cell(:device, cells),
+    source: @optional_cell(:source, cells),
   }
 }
 
@@ -222,9 +234,9 @@ fn is_missing(value: Str) -> Bool {
   missing_values.any(missing => value.equals_no_case_ascii(missing))
 }
 
-fn optional_cell(cell: Str) -> Text? {
-  value = unicode.trim(cell)
-  if is_missing(value) { none } else { value }
+fn Layout.optional_cell(self, field: Field, cells: [Str]) -> Text? {
+  cell = cells[Int(field)]
+  if @has_value(field, cell) { unicode.trim(cell) } else { none }
 }
 
 fn line_error(line: Int, problem: Str) -> InputError {

@@ -5,6 +5,7 @@ import cli
 import io
 import system
 import tzdata
+import unicode
 import zone
 import ./attempts { Funnel, Steps, TimeLimit }
 import ./cohorts { CohortRules }
@@ -26,6 +27,7 @@ data Options {
   as_of: Text?,  // report as of this time, instead of the time of the file's latest row
   detours: DetourCount = 5,  // how many detours to list at each step
   signup: Text?,  // the action that dates a signup, instead of the first row with the account's ID
+  signed_out: List<Text>,  // an account ID, such as 0, that means nobody is signed in
   zone: Text = "UTC",  // the time zone, such as Europe/Paris, for weeks and times with no offset
   time_column: Text?,  // the column that says when an action happened
   event_column: Text?,  // the column with the action's name
@@ -40,6 +42,7 @@ Options is cli.Cli {
   within as "--within LIMIT"
   as_of as "--as-of TIME"
   signup as "--signup ACTION"
+  signed_out as "--signed-out ID"
   zone as "--zone NAME"
 }
 
@@ -59,7 +62,7 @@ fn Options.layout(self) -> Layout {
   local_zone = tzdata.load(@zone)
     else fail BadOption { message: "--zone must be a name such as Europe/Paris" }
   columns = Map.of_pairs(Field.all.filter_map(field => (field, try @column(field))))
-  Layout { columns, local_zone }
+  Layout { columns, local_zone, signed_out: Set.of(@signed_out.map(id => "{unicode.trim(id)}")) }
 }
 
 fn Options.request(self, local_zone: zone.Zone) -> Request {
@@ -92,6 +95,7 @@ fn run(options: Options) -> Output {
     warnings.push(doubts.gap_warning(moment, layout.local_zone))
   }
 
+  for id in numbers.doubted_accounts { warnings.push(doubts.account_warning(id)) }
   Output { text: render.text(numbers, layout.local_zone, options.detours), warnings }
 }
 

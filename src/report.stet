@@ -31,7 +31,8 @@ pub data Report {
   never_started: Int,  // These people are in the file, but never did the first step.
   later_rows: Int,     // These rows are dated after `as_of`.
   unassigned_rows: Int,
-  before_gap: Moment? = none,  // If `as_of` may be a wrong date, the other rows end at this time.
+  before_gap: Moment? = none,    // If `as_of` may be a wrong date, the other rows end at this time.
+  doubted_accounts: List<Text>,  // These are counted as people, but may mean "signed out".
 }
 
 pub table Refusal | message: Str {
@@ -214,6 +215,7 @@ fn summarize(everyone: People, request: Request, as_of: Moment, later_rows: Int)
     never_started: everyone.actions.size - started.size,
     later_rows,
     unassigned_rows: everyone.unassigned_rows,
+    doubted_accounts: doubts.doubted_accounts(everyone),
   }
 }
 
