@@ -480,3 +480,36 @@ test "an ID is doubted just when it's a likely placeholder that the report count
       == expected
   })
 }
+
+test "IDs under an unusual heading get a warning that no row has an account" with scenarios {
+  input = """
+    timestamp,event,user_id,anonymous_id,email
+    2025-03-03T09:00:00Z,signed_up,,d1,ann@example.com
+    2025-03-03T10:00:00Z,created_project,,d1,bob@example.com
+    """
+  expected = """
+    Signup funnel as of 2025-03-03 10:00 UTC, with a time limit of 7d
+    1 person started: 1 completed (100%), 0 dropped out, 0 still going
+
+    Step                People  Of all  Of prior  Dropped  Still going
+    1. signed_up             1    100%         -        0            0
+    2. created_project       1    100%      100%        -            -
+
+    Time taken                    Median  90% within
+    signed_up to created_project      1h          1h
+
+    Signup week  Step 1  Step 2  Completed  Dropped  Still going
+    no signup         1       1       100%        0            0
+
+    Source     Step 1  Step 2  Completed  Dropped  Still going
+    (unknown)       1       1       100%        0            0
+
+    """
+  with_tool(() => {
+    arguments = "- signed_up created_project --within 7d"
+    result = run_command(arguments, input: input)
+    expect result.stdout == expected and result.exit_code == 0
+    expect warnings_with("--account-column", result).size == 1
+    expect run_command("{arguments} --account-column email", input: input).stderr == ""
+  })
+}
