@@ -513,3 +513,25 @@ test "IDs under an unusual heading get a warning that no row has an account" wit
     expect run_command("{arguments} --account-column email", input: input).stderr == ""
   })
 }
+
+test "the account column is doubted just when no row of the file has an account" (seed: u64)
+    with scenarios {
+  var rng = random.new(seed)
+  var world = World { ..random_world(edit rng), today: 364 }
+  world.rows.push(Row { day: 0, name: "a", account: "", device: "d1", source: "" })
+  for edit row in world.rows { row.account = ["", " ", "null", "N/A", "0"][rng.below(5)] }
+  has_account = rng.below(2) == 0
+  if has_account {  // One row is enough, even if it's after the report's time.
+    day = [0, 15, 9000][rng.below(3)]
+    world.rows.push(Row { day, name: "", account: "ann", device: "", source: "" })
+  }
+
+  rng.shuffle(edit world.rows)
+  with_tool(() => {
+    for input in [world.csv_file(), world.json_file()] {
+      result = run_command("{world.command_line()} --signed-out 0", input: input)
+      expect result.exit_code == 0
+      expect warnings_with("--account-column", result).size == if has_account { 0 } else { 1 }
+    }
+  })
+}
