@@ -17,9 +17,6 @@ SPEC.md is a short brief, so these were decided here. The owner may want them ot
 - **Does a source count if it isn't on someone's first visit?** Yes, unless they had already both
   signed up and started, since many files only record it at signup. In such a file, every source
   shows 100% as far as the signup. The alternative is to count only the first visit's source.
-- **Should the report say which columns it used?** It doesn't. If people's IDs are under an unusual
-  name such as `email`, an empty `user_id` makes everyone anonymous, and a company's `account_id`
-  makes colleagues one person. Neither gets a warning.
 - **Are `anonymous_id` and `device_id` the same kind of ID?** A CSV with both uses only the first. A
   JSON line uses whichever it has, so a visitor with both on one line, and only `device_id` on
   another, counts twice unless `--device-column` is given. Refusing that would also refuse files
@@ -57,6 +54,7 @@ SPEC.md is a short brief, so these were decided here. The owner may want them ot
 - The ID that's given to `--signed-out` is trimmed too. Each spelling of a likely placeholder gets its
   own warning, unless it's only in rows after the report's time.
 - A row with no action's name can link a device, date a signup or give a source, but isn't a detour.
+- The report doesn't list the columns that it used.
 - A CSV may use commas, semicolons, tabs or bars, and its headings match whatever their case, spaces
   and underscores. JSON names match exactly, and a dot steps into an object.
 - A CSV uses one of each field's usual names, even where its cell is empty. If that name heads

@@ -90,6 +90,10 @@ The file can't settle these questions, so each rule is simple, and has a limit.
 - **An ID that may mean "signed out"** makes all such visitors one person. You're warned of each
   account in the report that's `0`, `-1`, `NA`, `guest` or `anonymous`, in any case, and `--signed-out`
   mends it. Any other stand-in, such as `unknown`, is missed, and a real account `0` is warned of too.
+- **Accounts under another heading,** such as `email`, leave everyone anonymous, so two accounts on
+  one device become one visitor. You're warned if no row of the file has an account, and
+  `--account-column` mends it. One row with an account is enough to silence this, and it can't tell
+  that a column holds the wrong IDs, such as companies'.
 
 ## What's proved, and what's tested
 The report's counts are proved against the rows that were read, for any rows, steps and limit. The

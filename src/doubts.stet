@@ -45,3 +45,6 @@ pub fn account_warning(id: Str) -> Text {
   "the account ID \"{id}\" is counted as one person."
     + " If it means that nobody is signed in, use --signed-out {id}"
 }
+
+pub const no_accounts_warning = "no row has an account, so each device is counted as one person."
+  + " If the IDs are under another heading, name it with --account-column"

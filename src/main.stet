@@ -90,6 +90,7 @@ fn run(options: Options) -> Output {
   if options.signup is some(name) { wanted.push(name) }
   var warnings = List<Text>()
   if typos.warning(wanted, actions) is some(warning) { warnings.push(warning) }
+  if actions.all(action => action.account is none) { warnings.push(doubts.no_accounts_warning) }
   numbers = report.build(actions, request, Clock.now())
   if numbers.before_gap is some(moment) {
     warnings.push(doubts.gap_warning(moment, layout.local_zone))
