@@ -575,3 +575,65 @@ test "stray quotes that swallow rows get a warning, with the line" with scenario
     expect warnings_with("line ", result) is [warning] and warning.contains("line 3 ")
   })
 }
+
+test "stray quotes never lose a row without a word" (seed: u64) with scenarios {
+  var rng = random.new(seed), headings: List<Text> = ["time", "event", "user_id", "title", "page"]
+  rng.shuffle(edit headings)
+  people = 1 + rng.below(5)
+  var lines = [copy headings] + List.filled_by(people, person => headings.map(name => match name {
+    "time" => "2020-03-02"
+    "event" => "a"
+    else => "{name}{person}"
+  }))
+
+  // A quote opens on one line, which may be the header, and closes on a later one.
+  first = rng.below(people)
+  last = first + 1 + rng.below(people - first)
+  opening = rng.below(headings.size)
+  closing = if rng.below(4) == 0 { rng.below(headings.size) } else { opening }
+  lines[first][opening].insert(0, `"`)
+  lines[last][closing].add(`"`)
+  separator = [",", ";", "\t", "|"][rng.below(4)]
+  input = lines.map(cells => cells.join(separator)).join(["\n", "\r\n"][rng.below(2)])
+  with_tool(() => {
+    result = run_command("- a --within 1h --as-of 2020-03-03", input: input)
+    if result.stdout == "" {
+      expect result.exit_code == 1
+    } else if first == 0 and last == people and closing < opening {
+      // The whole file became a header, which may have more separators than its quoted cell.
+      expect result.exit_code == 0 and result.stderr.contains(`the file has no action called "a"`)
+    } else {
+      expect result.exit_code == 0 and warnings_with("line {first + 1} ", result).size == 1
+    }
+  })
+}
+
+test "the first row with a cell that could hold a row is named, and no other" (seed: u64)
+    with scenarios {
+  var rng = random.new(seed)
+  separator = [",", ";", "\t", "|"][rng.below(4)]
+  line_end = ["\n", "\r\n"][rng.below(2)]
+  var input = ["time", "event", "user_id", "title", "page"].join(separator), suspects = List<Int>()
+  for _ in 0..=rng.below(4) {
+    input += line_end.repeat(1 + rng.below(2))  // Blank lines count too.
+    line = input.count("\n") + 1
+    input += ["2020-03-02", "a", "ann"].join(separator)
+    for _ in 0..2 {
+      breaks = rng.below(3)
+      separators = rng.below(6)
+      other = if separator == "," { ";" } else { "," }
+      input += "{separator}\"x{line_end.repeat(breaks)}{other}{separator.repeat(separators)}\""
+      if breaks > 0 and separators >= 4 { suspects.push(line) }
+    }
+  }
+
+  with_tool(() => {
+    result = run_command("- a --within 1h", input: input)
+    expect result.exit_code == 0
+    if suspects.first() is some(line) {
+      expect result.stderr.lines() is [warning] and warning.contains("line {line} ")
+    } else {
+      expect result.stderr == ""
+    }
+  })
+}
