@@ -94,6 +94,11 @@ The file can't settle these questions, so each rule is simple, and has a limit.
   one device become one visitor. You're warned if no row of the file has an account, and
   `--account-column` mends it. One row with an account is enough to silence this, and it can't tell
   that a column holds the wrong IDs, such as companies'.
+- **Stray quotes** make one cell of all the rows between them. With any separator, you're warned if a
+  quoted cell holds a line break and at least as many separators as the header has. Only the line on
+  which the first such row begins is given, and a real cell of that shape is warned of too. A cell
+  with fewer separators is missed, but then the row nearly always has the wrong number of cells, which
+  stops the report.
 
 ## What's proved, and what's tested
 The report's counts are proved against the rows that were read, for any rows, steps and limit. The

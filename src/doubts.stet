@@ -48,3 +48,8 @@ pub fn account_warning(id: Str) -> Text {
 
 pub const no_accounts_warning = "no row has an account, so each device is counted as one person."
   + " If the IDs are under another heading, name it with --account-column"
+
+pub fn quotes_warning(line: Int) -> Text {
+  "the row that begins on line {line} has a quoted cell that seems to hold other rows, which"
+    + " aren't counted. Look for stray quotes there and further on"
+}

@@ -26,14 +26,22 @@ pub data Layout {
 
 pub data InputError { message: Text }
 
-pub fn read_actions(bytes: [u8], layout: Layout) -> List<Action> {
+pub data Contents {
+  actions: List<Action>,
+  swallowing_line: Int? = none,  // The first row with a cell that may hold other rows begins here.
+}
+
+pub fn parse(bytes: [u8], layout: Layout) -> Contents {
   claim if succeeds {
-    bytes.utf8() is some(whole) and result.size == row_count(whole.trim_prefix("\u{feff}"))
+    bytes.utf8() is some(whole) and result.actions.size == row_count(whole.trim_prefix("\u{feff}"))
   }
 
   decoded = bytes.utf8() else fail InputError { message: "the file isn't UTF-8 text" }
   text = decoded.trim_prefix("\u{feff}")
-  if text.trim_start().starts_with("\{") { return read_json_lines(text, layout) }
+  if text.trim_start().starts_with("\{") {
+    return Contents { actions: read_json_lines(text, layout) }
+  }
+
   if text.trim_start().strip_prefix("[") is some(items) and items.trim_start().starts_with("\{") {
     fail InputError {
       message: "this is a JSON array. Export CSV, or JSON with one object per line",
@@ -55,10 +63,11 @@ spec fn record_count(text: Str) -> Int {
   csv.table_of(csv.without_bom(text, true), csv.guess_separator(text)).size
 }
 
-fn read_csv(text: Str, layout: Layout) -> List<Action> {
-  claim if succeeds { result.size == record_count(text) - 1 }  // The first is the header.
+fn read_csv(text: Str, layout: Layout) -> Contents {
+  claim if succeeds { result.actions.size == record_count(text) - 1 }  // The first is the header.
 
-  var rows = csv.reader(text, csv.guess_separator(text)), actions = List<Action>()
+  separator = csv.guess_separator(text)
+  var rows = csv.reader(text, separator), actions = List<Action>()
   if not rows.next() { fail InputError { message: "the file is empty" } }
   header = rows.row.map(name => loose_name(name))
   positions = Field.all.map(field => first_column(header, layout.names_for(field)))
@@ -69,6 +78,7 @@ fn read_csv(text: Str, layout: Layout) -> List<Action> {
     first_column(header, [fallback_account])
   }
 
+  var swallowing_line: Int? = if may_hold_rows(rows.row, separator) { rows.line } else { none }
   while rows.next() {
     invariant 1 + actions.size + csv.table_of(rows.remaining(), rows.separator_byte()).size
       == record_count(text)
@@ -76,6 +86,10 @@ fn read_csv(text: Str, layout: Layout) -> List<Action> {
     if rows.row.size != header.size {
       problem = "it has {rows.row.size.with_noun("cell", "cells")}, and the header {header.size}"
       fail line_error(rows.line, problem)
+    }
+
+    if swallowing_line is none and may_hold_rows(rows.row, separator) {
+      swallowing_line = rows.line
     }
 
     cells = Field.all.map(field => layout.best_cell(field, rows.row, positions[Int(field)]))
@@ -87,7 +101,13 @@ fn read_csv(text: Str, layout: Layout) -> List<Action> {
     actions.push(layout.parse_action(cells, rows.line))
   }
 
-  actions
+  Contents { actions, swallowing_line }
+}
+
+// Two stray quotes make one cell of all that's between them. If the row still has as many cells as
+// the header, that cell has a line break and a whole row's separators.
+fn may_hold_rows(row: [Text], separator: csv.Separator) -> Bool {
+  row.any(cell => cell.has('\n') and cell.bytes.count(byte => byte == separator) >= row.size - 1)
 }
 
 // Finds the first of the names that the header has. It may be there in several spellings.

@@ -2,7 +2,7 @@ import random
 import ./helpers { hour }
 
 fn problem_with(text: [u8], layout: Layout = Layout {}) -> Text {
-  _ = read_actions(text, layout) catch e { return e.message }
+  _ = parse(text, layout) catch e { return e.message }
   "no problem"
 }
 
@@ -16,19 +16,19 @@ test "columns are found by their usual names, in any order and style" {
     "\u{feff}UTM Source;Device ID;x;userId;Action;Time\r\nads;d1;;ann; sign up ;1772442000\r\n",
     "date\ttime\tevent\tuser_id\tdevice_id\tsource\n\n-\t1772442000\t\"sign up\"\tann\td1\tads",
   )
-  expect read_actions(text, Layout {}) == [ann_signs_up()]
+  expect parse(text, Layout {}).actions == [ann_signs_up()]
 }
 
 test "a column that the user names is used in place of the usual one" {
   text = "time,event,user_id,email,device_id,source\n1772442000,sign up,7,ann,d1,ads\n"
   layout = Layout { columns: Map.of_pairs([(Field.account, "Email")]) }
-  expect read_actions(text, layout) == [ann_signs_up()]
+  expect parse(text, layout).actions == [ann_signs_up()]
 }
 
 test "a placeholder for a missing value isn't an ID" {
   missing = each("", " ", "NULL", "null", "\\N", "undefined", "None", "NaN", "N/A")
   text = "time,event,user_id,device_id,source\n1772442000,home,{missing},{missing},{missing}\n"
-  expect read_actions(text, Layout {}) == [Action { time: hour(9), name: "home" }]
+  expect parse(text, Layout {}).actions == [Action { time: hour(9), name: "home" }]
 }
 
 test "a missing column is refused, with the option that mends it" {
@@ -62,7 +62,7 @@ test "JSON Lines may have numbers, nulls, nested members and rows with no action
     "",
     `{"timestamp":"2026-03-02T10:00:00Z","type":"identify","userId":7,"anonymousId":"d2"}`,
   ]
-  expect read_actions(each("", "\u{feff}") + lines.join("\r\n"), Layout {})
+  expect parse(each("", "\u{feff}") + lines.join("\r\n"), Layout {}).actions
     == [ann_signs_up(), Action { time: hour(10), name: "", account: "7", device: "d2" }]
 }
 
@@ -71,13 +71,13 @@ test "in JSON Lines, a blank or a placeholder doesn't hide the value under anoth
   line = `{"timestamp":"","time":1772442000,"event":" ","action":"sign up",`
     + "\"user_id\":{missing},\"anonymous_id\":{missing},\"source\":{missing},"
     + `"userId":"ann","device_id":"d1","utm_source":"ads"}`
-  expect read_actions(line, Layout {}) == [ann_signs_up()]
+  expect parse(line, Layout {}).actions == [ann_signs_up()]
 }
 
 test "in a CSV, an empty cell doesn't hide the value under another spelling of its heading" {
   text = "time,event,user_id,userId,anonymous_id,anonymousId,source\n"
     + "1772442000,sign up,,ann,NULL,d1,ads\n"
-  expect read_actions(text, Layout {}) == [ann_signs_up()]
+  expect parse(text, Layout {}).actions == [ann_signs_up()]
 }
 
 test "an account_id with no user_id beside it might be a person or a company, so the user is asked" {
@@ -90,7 +90,7 @@ test "an account_id with no user_id beside it might be a person or a company, so
       + " Use --account-column to say which of them stands for one person"
 
   (column, account) = each(("user_id", none), ("account_id", some("acme")))
-  expect read_actions(text, Layout { columns: Map.of_pairs([(Field.account, "{column}")]) })
+  expect parse(text, Layout { columns: Map.of_pairs([(Field.account, "{column}")]) }).actions
     == [Action { time: hour(9), name: "home", account }]
 }
 
@@ -126,14 +126,14 @@ test "no row's ID is overlooked, and people's IDs are never mixed with companies
     if would_lose_an_id {
       expect problem_with(text).contains("--account-column")
     } else {
-      expect read_actions(text, Layout {}).map(action => action.account) == ids
+      expect parse(text, Layout {}).actions.map(action => action.account) == ids
     }
   }
 }
 
 test "an action may have a name that would be a placeholder for an ID" {
   line = `{"time":1772442000,"event":"none","action":"click","user_id":"none"}`
-  expect read_actions(line, Layout {}) == [Action { time: hour(9), name: "none" }]
+  expect parse(line, Layout {}).actions == [Action { time: hour(9), name: "none" }]
 }
 
 test "bad JSON Lines are refused, with the line or the missing column" {

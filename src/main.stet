@@ -10,7 +10,7 @@ import zone
 import ./attempts { Funnel, Steps, TimeLimit }
 import ./cohorts { CohortRules }
 import ./doubts
-import ./input { Field, InputError, Layout }
+import ./input { Contents, Field, InputError, Layout }
 import ./render
 import ./report { Refusal, Request }
 import ./timestamps
@@ -85,11 +85,13 @@ data Output { text: Text, warnings: List<Text> }
 fn run(options: Options) -> Output {
   layout = options.layout()
   request = options.request(layout.local_zone)
-  actions = input.read_actions(io.reader_or_stdin(options.file.path()).read_all(), layout)
+  Contents { actions, swallowing_line } =
+    input.parse(io.reader_or_stdin(options.file.path()).read_all(), layout)
   var wanted: List<Text> = copy options.steps
   if options.signup is some(name) { wanted.push(name) }
   var warnings = List<Text>()
   if typos.warning(wanted, actions) is some(warning) { warnings.push(warning) }
+  if swallowing_line is some(line) { warnings.push(doubts.quotes_warning(line)) }
   if actions.all(action => action.account is none) { warnings.push(doubts.no_accounts_warning) }
   numbers = report.build(actions, request, Clock.now())
   if numbers.before_gap is some(moment) {
