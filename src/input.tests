@@ -19,6 +19,14 @@ test "columns are found by their usual names, in any order and style" {
   expect parse(text, Layout {}).actions == [ann_signs_up()]
 }
 
+test "a separator that's only inside quoted cells isn't taken for the file's" {
+  text = "time,event,user_id,title,page\r\n"
+    + "2020-03-02,a,ann,\"x\r\n;,,\",\"x;,,,\"\r\n\r\n"
+    + "2020-03-02,a,ann,\"x\r\n;,,,\",\"x\r\n;,,,,\"\r\n"
+    + "2020-03-02,a,ann,\"x;,,,\",\"x\r\n\r\n;,,,,\"\r\n".repeat(2)
+  expect parse(text, Layout {}).actions.size == 4
+}
+
 test "a column that the user names is used in place of the usual one" {
   text = "time,event,user_id,email,device_id,source\n1772442000,sign up,7,ann,d1,ads\n"
   layout = Layout { columns: Map.of_pairs([(Field.account, "Email")]) }
