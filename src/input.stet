@@ -60,13 +60,13 @@ spec fn row_count(text: Str) -> Int {
 }
 
 spec fn record_count(text: Str) -> Int {
-  csv.table_of(csv.without_bom(text, true), csv.guess_separator(text)).size
+  csv.table_of(csv.without_bom(text, true), find_separator(text)).size
 }
 
 fn read_csv(text: Str, layout: Layout) -> Contents {
   claim if succeeds { result.actions.size == record_count(text) - 1 }  // The first is the header.
 
-  separator = csv.guess_separator(text)
+  separator = find_separator(text)
   var rows = csv.reader(text, separator), actions = List<Action>()
   if not rows.next() { fail InputError { message: "the file is empty" } }
   header = rows.row.map(name => loose_name(name))
@@ -102,6 +102,14 @@ fn read_csv(text: Str, layout: Layout) -> Contents {
   }
 
   Contents { actions, swallowing_line }
+}
+
+// Quoted cells of several lines can mislead the guess into one that doesn't even split the header.
+fn find_separator(text: Str) -> csv.Separator {
+  guess = csv.guess_separator(text)
+  var rows = csv.reader(text, guess)
+  splits_header = (rows.next() and rows.row.size > 1) catch _ { false }
+  if splits_header { guess } else { csv.guess_separator(text.trim_start().cut('\n').0) }
 }
 
 // Two stray quotes make one cell of all that's between them. If the row still has as many cells as

@@ -27,6 +27,11 @@ test "a separator that's only inside quoted cells isn't taken for the file's" {
   expect parse(text, Layout {}).actions.size == 4
 }
 
+test "a heading of several lines doesn't decide the separator" {
+  text = "\"page,\ntitle\";time;event;user_id\nHome;2020-03-02;a;ann\n"
+  expect parse(text, Layout {}).actions.size == 1
+}
+
 test "a column that the user names is used in place of the usual one" {
   text = "time,event,user_id,email,device_id,source\n1772442000,sign up,7,ann,d1,ads\n"
   layout = Layout { columns: Map.of_pairs([(Field.account, "Email")]) }
