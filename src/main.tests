@@ -599,12 +599,21 @@ test "stray quotes never lose a row without a word" (seed: u64) with scenarios {
     result = run_command("- a --within 1h --as-of 2020-03-03", input: input)
     if result.stdout == "" {
       expect result.exit_code == 1
-    } else if first == 0 and last == people and closing < opening {
-      // The whole file became a header, which may have more separators than its quoted cell.
-      expect result.exit_code == 0 and result.stderr.contains(`the file has no action called "a"`)
     } else {
-      expect result.exit_code == 0 and warnings_with("line {first + 1} ", result).size == 1
+      // If the whole file became a header, that may have more separators than its quoted cell.
+      is_all_header = first == 0 and last == people and closing < opening
+      told = if is_all_header { "the file has no action called" } else { "line {first + 1} " }
+      expect result.exit_code == 0 and warnings_with(told, result).size == 1
     }
+  })
+}
+
+test "a quote in the header that swallows every row doesn't pass unnoticed" with scenarios {
+  (row, told) = each((`2020-03-02,a,ann,Home"`, "line 1 "), (`2020-03-02",a,ann,Home`, "no action"))
+  input = "time,event,user_id,\"title\n{row}\n"
+  with_tool(() => {
+    result = run_command("- a --within 1h --as-of 2020-03-03", input: input)
+    expect result.exit_code == 0 and warnings_with(told, result).size == 1
   })
 }
 
