@@ -646,3 +646,36 @@ test "the first row with a cell that could hold a row is named, and no other" (s
     }
   })
 }
+
+test "a flattened JSON key gives the source, where the nested one doesn't" with scenarios {
+  input = """
+    \{"timestamp":"2025-03-03T09:00:00Z","event":"signed_up","user_id":"ann","properties.utm_source":"ads"}
+    \{"timestamp":"2025-03-03T10:00:00Z","event":"signed_up","user_id":"bob","properties.utm_source":"ads","properties":\{"utm_source":"blog"}}
+    \{"timestamp":"2025-03-03T11:00:00Z","event":"signed_up","user_id":"cy","properties":\{"utm_source":null},"properties.utm_source":"ads","context":\{"campaign":\{"source":"mail"}}}
+    \{"timestamp":"2025-03-03T12:00:00Z","event":"created_project","user_id":"ann"}
+    """
+  expected = """
+    Signup funnel as of 2025-03-03 12:00 UTC, with a time limit of 7d
+    3 people started: 1 completed (33%), 0 dropped out, 2 still going
+
+    Step                People  Of all  Of prior  Dropped  Still going
+    1. signed_up             3    100%         -        0            2
+    2. created_project       1     33%       33%        -            -
+
+    Time taken                    Median  90% within
+    signed_up to created_project      3h          3h
+
+    Signup week  Step 1  Step 2  Completed  Dropped  Still going
+    2025-03-03        3       1        33%        0            2
+
+    Source  Step 1  Step 2  Completed  Dropped  Still going
+    ads          2       1        50%        0            1
+    blog         1       0         0%        0            1
+
+    """
+  column = each("", "--source-column properties.utm_source")
+  with_tool(() => {
+    expect run_command("- signed_up created_project --within 7d {column}", input: input)
+      == CommandResult { stdout: expected }
+  })
+}
