@@ -144,6 +144,51 @@ test "no row's ID is overlooked, and people's IDs are never mixed with companies
   }
 }
 
+// Returns a member's JSON, or none to leave it out. It's `value` in a third of the draws.
+fn draw_member(edit rng: random.Rng, value: Str) -> Text? {
+  [none, some("null"), some(`" "`), some(`"N/A"`), "\"{value}\"", "\"{value}\""][rng.below(6)]
+}
+
+test "each of the source's names is tried nested and then flat, before the next" (seed: u64) {
+  var rng = random.new(seed), members = List<Text>(), sources = List<Text>()
+  places = [
+    (`"source":`, ""),
+    (`"utm_source":`, ""),
+    (`"properties":{"utm_source":`, "}"),
+    (`"properties.utm_source":`, ""),
+    (`"context":{"campaign":{"source":`, "}}"),
+    (`"context.campaign.source":`, ""),
+  ]
+  for rank, (before, after) in places {
+    member = draw_member(edit rng, "source{rank}") else continue
+    members.push("{before}{member}{after}")
+    if member.contains("source") { sources.push("source{rank}") }
+  }
+
+  rng.shuffle(edit members)
+  line = `{"time":1772442000,"event":"a","user_id":1` + members.map(it => ",{it}").join("") + "}"
+  expect parse(line, Layout {}).actions[0].source == sources.first()
+}
+
+test "any field's named column may be flat, wherever its nested value is missing" {
+  field = each(Field.all)
+  values = ["1772442000", "sign up", "ann", "d1", "ads"]
+  others = Field.all.filter(other => other != field).map(other => {
+    "\"{other.usual_names.words().list()[0]}\":\"{values[Int(other)]}\","
+  })
+
+  nested = each("", `"a":null,`, `"a":7,`, `"a":{},`, `"a":{"b":null},`, `"a":{"b":" "},`)
+  line = "\{{others.join("")}{nested}\"a.b\":\"{values[Int(field)]}\"}"
+  expect parse(line, Layout { columns: Map.of_pairs([(field, "a.b")]) }).actions == [ann_signs_up()]
+}
+
+test "a nested ID that means signed out gives way to the flat one" {
+  line = `{"time":1772442000,"event":"a","user":{"id":0},"user.id":7}`
+  layout = Layout { columns: Map.of_pairs([(Field.account, "user.id")]) }
+  expect parse(line, layout).actions[0].account == "0"
+  expect parse(line, Layout { ..layout, signed_out: Set.of(["0"]) }).actions[0].account == "7"
+}
+
 test "an action may have a name that would be a placeholder for an ID" {
   line = `{"time":1772442000,"event":"none","action":"click","user_id":"none"}`
   expect parse(line, Layout {}).actions == [Action { time: hour(9), name: "none" }]
