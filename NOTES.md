@@ -56,7 +56,7 @@ SPEC.md is a short brief, so these were decided here. The owner may want them ot
 - A row with no action's name can link a device, date a signup or give a source, but isn't a detour.
 - The report doesn't list the columns that it used.
 - A CSV may use commas, semicolons, tabs or bars, and its headings match whatever their case, spaces
-  and underscores. JSON names match exactly, and a dot steps into an object.
+  and underscores. JSON names match exactly.
 - The warning about stray quotes covers the header too. A line break is LF or CR LF, as between rows.
 - A CSV uses one of each field's usual names, even where its cell is empty. If that name heads
   several columns, as `user_id` and `userId` do, a row uses the first whose value isn't missing. A

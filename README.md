@@ -48,6 +48,10 @@ to read standard input.
 | `anonymous_id` (optional) | `anonymousId`, `device_id`, `visitor_id` | `--device-column` |
 | `source` (optional) | `utm_source`, `properties.utm_source`, `context.campaign.source` | `--source-column` |
 
+In JSON, a dot in a name steps into an object. If that value is absent or missing, the top-level key
+with the whole name is used, as in `"properties.utm_source"`, before the next usual name. A key that's
+only partly flattened, as in `"context": {"campaign.source": …}`, isn't found.
+
 An `account_id` often names a company. So if a file has user IDs too, and some row has only an
 `account_id`, you're asked to choose with `--account-column`.
 

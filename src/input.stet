@@ -143,7 +143,7 @@ fn read_json_lines(text: Str, layout: Layout) -> List<Action> {
     result.size == text.lines().count(line => not line.is_blank())
   }
 
-  paths = Field.all.map(field => layout.names_for(field))
+  paths = Field.all.map(field => layout.names_for(field).flat_map(name => json_paths(name)))
   var actions = List<Action>(), seen = Seen {}
   for index, line in text.lines() {
     if line.is_blank() { continue }
@@ -160,6 +160,15 @@ fn read_json_lines(text: Str, layout: Layout) -> List<Action> {
   actions
 }
 
+// The keys that lead to a value, from the outermost.
+type JsonPath = List<Text>
+
+// A dot in a name steps into an object, unless the export flattened it into one key.
+fn json_paths(name: Str) -> List<JsonPath> {
+  nested = name.split('.').map(key => "{key}")
+  if nested.size == 1 { [nested] } else { [nested, [name]] }
+}
+
 // What the JSON lines so far have had. A member counts even if it's null.
 data Seen {
   fields: Set<Field> = Set(),
@@ -167,13 +176,12 @@ data Seen {
   first_fallback_line: Int? = none,  // This line's account came from `fallback_account`.
 }
 
-// Takes each field from the first of its paths that has a value. A dot in a path steps into an
-// object.
+// Takes each field from the first of its paths that has a value.
 fn Layout.json_cells(
   self,
   line: Str,
   line_number: Int,
-  paths: [List<Text>],
+  paths: [List<JsonPath>],
   edit seen: Seen,
 ) -> List<Text> {
   document = json.parse(line)
@@ -182,14 +190,14 @@ fn Layout.json_cells(
   for field in Field.all {
     for path in paths[Int(field)] {
       var node = document.root()
-      for name in path.split('.') { node = node.at(name) }
+      for key in path { node = node.at(key) }
       if node.value() is :missing { continue }
       seen.fields.add(field)
-      if field == :account and path != fallback_account { seen.has_user_id = true }
+      if field == :account and path != [fallback_account] { seen.has_user_id = true }
       if node.value() is :null { continue }
       cells[Int(field)] = if node.value() is :number(digits) { digits } else { node.text() }
       if not @has_value(field, cells[Int(field)]) { continue }
-      if field == :account and path == fallback_account {
+      if field == :account and path == [fallback_account] {
         seen.first_fallback_line = seen.first_fallback_line else line_number
       }
 
