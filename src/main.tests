@@ -679,3 +679,10 @@ test "a flattened JSON key gives the source, where the nested one doesn't" with 
       == CommandResult { stdout: expected }
   })
 }
+
+test "--help gives only the true minimum for --detours" with scenarios {
+  with_tool(() => {
+    expect run_command("--help").stdout.lines().filter(line => line.contains("--detours")) is [line]
+      and line.ends_with("how many detours to list at each step (at least 1) (5 by default)")
+  })
+}
