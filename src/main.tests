@@ -686,3 +686,18 @@ test "--help gives only the true minimum for --detours" with scenarios {
       and line.ends_with("how many detours to list at each step (at least 1) (5 by default)")
   })
 }
+
+test "every minimum in --help is accepted, and anything less is refused" with scenarios {
+  with_tool(() => {
+    for line in run_command("--help").stdout.lines() {
+      for rest in line.split_text("(at least ").list()[1..] {
+        minimum = rest.cut(')').0.to_int() else panic("a number follows")
+        arguments = "events.csv visit signup --within 1h {line.words().list()[0]}"
+        expect run_command("{arguments} {minimum}").exit_code == 0
+        expect run_command("{arguments} {Int.max_value()}").exit_code == 0
+        refused = run_command("{arguments} {minimum - 1 - each(0, 1)}")
+        expect refused.exit_code == 2 and refused.stderr.contains("at least {minimum}")
+      }
+    }
+  })
+}
