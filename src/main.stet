@@ -16,7 +16,8 @@ import ./report { Refusal, Request }
 import ./timestamps
 import ./typos
 
-type DetourCount = Size where it > 0
+// --help gives each layer's bound, so a Size would add "at least 0".
+type DetourCount = Int where it >= 1
 
 // Shows how far new users get through an ordered series of steps. FILE has a row for each action,
 // and is - for standard input. Each STEP is an action's name.

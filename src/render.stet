@@ -7,7 +7,7 @@ import ./tally { StepCount, Totals }
 import ./timing { Timing }
 import ./wording
 
-pub fn text(report: Report, local_zone: zone.Zone, max_detours: Size) -> Text {
+pub fn text(report: Report, local_zone: zone.Zone, max_detours: Int) -> Text {
   claim result.ends_with(notes(report))
 
   sections = [
@@ -73,7 +73,7 @@ fn timing_row(label: Str, timing: Timing?) -> List<Text> {
   [label, wording.rough_duration(median), wording.rough_duration(ninetieth_percentile)]
 }
 
-fn detour_tables(report: Report, max_detours: Size) -> Text {
+fn detour_tables(report: Report, max_detours: Int) -> Text {
   var tables = List<Text>()
   for step, exits in report.exits {
     dropped = report.overall[step].dropped
