@@ -2,15 +2,23 @@
 // of, and never change a number.
 import zone
 import ./activity { Action }
-import ./people { People }
+import ./people { People, PersonId }
 
 // A report's time is doubted if at most one person has rows in this long before it.
 const recent_hours = 72
 
 fn is_recent(action: Action, as_of: Moment) -> Bool { as_of - action.time <= 1h * recent_hours }
 
-pub fn recent_people(everyone: People, as_of: Moment) -> Int {
-  everyone.actions.count((_, history) => history.any(action => is_recent(action, as_of)))
+pub fn finds_two_recent_people(everyone: People, as_of: Moment) -> Bool {
+  var first: PersonId? = none
+  for person, history in everyone.actions {
+    if history.any(action => is_recent(action, as_of)) {
+      if first is not none { return true }
+      first = person
+    }
+  }
+
+  false
 }
 
 pub fn latest_older_time(actions: [Action], as_of: Moment) -> Moment? {

@@ -208,14 +208,21 @@ fn Layout.json_cells(
   cells
 }
 
-fn Layout.has_value(self, field: Field, cell: Str) -> Bool {
+// Returns the cell trimmed, or none if it counts as empty.
+fn Layout.value(self, field: Field, cell: Str) -> Str? {
+  from cell
+
   value = unicode.trim(cell)
-  match field {
-    :time | :event => not value.is_empty()
-    :account => not is_missing(value) and not @signed_out.has(value)
-    :device | :source => not is_missing(value)
+  is_empty = match field {
+    :time | :event => value.is_empty()
+    :account => is_missing(value) or @signed_out.has(value)
+    :device | :source => is_missing(value)
   }
+
+  if is_empty { none } else { value }
 }
+
+fn Layout.has_value(self, field: Field, cell: Str) -> Bool { @value(field, cell) is not none }
 
 fn Layout.names_for(self, field: Field) -> List<Text> {
   if @columns.get(field) is some(name) { return [name] }
@@ -257,9 +264,9 @@ fn Layout.parse_action(self, cells: [Str], line: Int) -> Action {
   Action {
     time,
     name: unicode.trim(cells[Int(Field.event)]),
-    account: @optional_cell(:account, cells),
-    device: @optional_cell(:device, cells),
-    source: @optional_cell(:source, cells),
+    account: @value(:account, cells[Int(Field.account)]),
+    device: @value(:device, cells[Int(Field.device)]),
+    source: @value(:source, cells[Int(Field.source)]),
   }
 }
 
@@ -268,11 +275,6 @@ const missing_values: [Str; 7] = ["", "null", "\\N", "undefined", "none", "nan",
 
 fn is_missing(value: Str) -> Bool {
   missing_values.any(missing => value.equals_no_case_ascii(missing))
-}
-
-fn Layout.optional_cell(self, field: Field, cells: [Str]) -> Text? {
-  cell = cells[Int(field)]
-  if @has_value(field, cell) { unicode.trim(cell) } else { none }
 }
 
 fn line_error(line: Int, problem: Str) -> InputError {

@@ -184,7 +184,7 @@ pub fn build(take actions: List<Action>, request: Request, now: Moment) -> Repor
   everyone = people.identify(actions)
   proof accounts_are_starters(everyone, rows, request.funnel)
   proof starters_have_time(everyone, rows, request.funnel, as_of)
-  is_time_doubted = request.as_of is none and doubts.recent_people(everyone, as_of) <= 1
+  is_time_doubted = request.as_of is none and not doubts.finds_two_recent_people(everyone, as_of)
   Report {
     ..summarize(everyone, request, as_of, later_rows),
     before_gap: if is_time_doubted { older_time } else { none },
