@@ -121,10 +121,17 @@ claims are on `build`, in src/report.stet.
   have no clear owner. Each person is in step 1, or in the number who never did it.
 - **The report's time** is `--as-of`, or else the latest row that isn't in the future. Once the file
   is read, the report is refused only if `--as-of` is in the future, or without it, if no row is left.
+- **When that time is doubted.** It's doubted exactly when there's no `--as-of`, at most one person
+  owns a row in the 72 hours, and there's an older row. The time that's found is the latest such row's.
+- **Which accounts are doubted.** They're exactly the likely placeholders on rows up to the report's
+  time. Which IDs count as likely is only tested, and so is printing these two warnings.
 
-Three more things are proved of reading and printing:
+Four more things are proved of reading and printing:
 - A file that's accepted gives one row for each CSV record after the header, or for each JSON line
-  that isn't blank.
+  that isn't blank. Lines between stray quotes are one record, and the warning about them is only
+  tested, as is finding the separator.
+- No row that's read has an account that's one of the signed-out IDs. That the rest of the report is
+  as if those cells were empty is only tested.
 - The report's last section gives the number of rows that are too late, of rows with no clear owner
   and of people who never started, unless that number is zero. Writing a number as text, as in
   "1,200 rows", is only tested.
@@ -144,6 +151,7 @@ The rest is only tested:
   cells and options and passing them to the proved code.
 - **On other random input:** that no mix of the usual account columns loses an ID or takes a company
   for a user, that a source never depends on what someone did later, and that a long name only
-  lengthens its own lines.
+  lengthens its own lines. Also that `--signed-out` matches emptying the cells, the order of nested and
+  flat JSON keys, and when the warnings about dates, IDs, accounts and quotes appear.
 - **By examples:** finding columns, the formats of times, error messages, exit codes, percentages, and
   how times taken and detours are printed. test/large.sh runs a million rows through the built program.

@@ -9,9 +9,53 @@ const recent_hours = 72
 
 fn is_recent(action: Action, as_of: Moment) -> Bool { as_of - action.time <= 1h * recent_hours }
 
-pub fn finds_two_recent_people(everyone: People, as_of: Moment) -> Bool {
+spec fn is_older(moment: Moment, as_of: Moment) -> Bool {
+  as_of.micros() - moment.micros() > 72h.micros()
+}
+
+spec fn has_recent_row(person: PersonId, rows: [Action], as_of: Moment) -> Bool {
+  any row in rows {
+    not is_older(row.time, as_of) and people.owns(person, row, rows)
+  }
+}
+
+pub spec fn has_two_recent_people(rows: [Action], as_of: Moment) -> Bool {
+  any a: PersonId {
+    any b: PersonId {
+      a != b and has_recent_row(a, rows, as_of) and has_recent_row(b, rows, as_of)
+    }
+  }
+}
+
+pub spec fn is_latest_older_time(moment: Moment?, rows: [Action], as_of: Moment) -> Bool {
+  if moment is some(latest) {
+    is_older(latest, as_of)
+      and (any row in rows { row.time == latest })
+      and every row in rows { row.time <= latest or not is_older(row.time, as_of) }
+  } else {
+    every row in rows { not is_older(row.time, as_of) }
+  }
+}
+
+pub fn finds_two_recent_people(
+  everyone: People,
+  as_of: Moment,
+  rows: ProofOnly<List<Action>>,
+) -> Bool {
+  proved require everyone.are_owners_of(rows)
+  claim result == has_two_recent_people(rows, as_of)
+
   var first: PersonId? = none
   for person, history in everyone.actions {
+    invariant if first is some(found) {
+      has_recent_row(found, rows, as_of) and not _rest.has(found)
+    }
+
+    invariant every done, _ in everyone.actions {
+      if not _rest.has(done) and has_recent_row(done, rows, as_of) { first == done }
+    }
+
+    prove history.any(action => is_recent(action, as_of)) == has_recent_row(person, rows, as_of)
     if history.any(action => is_recent(action, as_of)) {
       if first is not none { return true }
       first = person
@@ -22,6 +66,8 @@ pub fn finds_two_recent_people(everyone: People, as_of: Moment) -> Bool {
 }
 
 pub fn latest_older_time(actions: [Action], as_of: Moment) -> Moment? {
+  claim is_latest_older_time(result, actions, as_of)
+
   actions.filter_map(action => if is_recent(action, as_of) { none } else { action.time }).max()
 }
 
@@ -39,13 +85,40 @@ fn is_likely_placeholder(id: Str) -> Bool {
   likely_placeholders.any(placeholder => id.equals_no_case_ascii(placeholder))
 }
 
+pub spec fn are_placeholders_in(ids: [Text], rows: [Action]) -> Bool {
+  (every id in ids {
+    is_likely_placeholder(id) and any row in rows { row.account == id }
+  })
+    and every row in rows {
+      if row.account is some(id) and is_likely_placeholder(id) { ids.has(id) }
+    }
+}
+
 // These are sorted, so that the order of the file's rows doesn't show.
-pub fn doubted_accounts(everyone: People) -> List<Text> {
+pub fn doubted_accounts(everyone: People, rows: ProofOnly<List<Action>>) -> List<Text> {
+  proved require everyone.are_owners_of(rows)
+  claim are_placeholders_in(result, rows)
+
   var ids = List<Text>()
   for person, _ in everyone.actions {
+    invariant every id in ids {
+      is_likely_placeholder(id) and any row in rows { row.account == id }
+    }
+
+    invariant every done, _ in everyone.actions {
+      if not _rest.has(done) and done is :account(id) and is_likely_placeholder(id) { ids.has(id) }
+    }
+
     if person is :account(id) and is_likely_placeholder(id) { ids.push(id) }
   }
 
+  prove every row in rows {
+    if row.account is some(id) {
+      people.owns(:account(id), row, rows) and everyone.actions.has(:account(id))
+    }
+  }
+
+  prove are_placeholders_in(ids, rows)
   ids.sorted()
 }
 

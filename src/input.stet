@@ -36,6 +36,8 @@ pub fn parse(bytes: [u8], layout: Layout) -> Contents {
     bytes.utf8() is some(whole) and result.actions.size == row_count(whole.trim_prefix("\u{feff}"))
   }
 
+  claim if succeeds { layout.has_nobody_signed_out(result.actions) }
+
   decoded = bytes.utf8() else fail InputError { message: "the file isn't UTF-8 text" }
   text = decoded.trim_prefix("\u{feff}")
   if text.trim_start().starts_with("\{") {
@@ -49,6 +51,12 @@ pub fn parse(bytes: [u8], layout: Layout) -> Contents {
   }
 
   read_csv(text, layout) catch csv.ParseError(e) { fail line_error(e.line, "{e.kind.message()}") }
+}
+
+spec fn Layout.has_nobody_signed_out(self, actions: [Action]) -> Bool {
+  every action in actions {
+    if action.account is some(id) { not @signed_out.has(id) }
+  }
 }
 
 spec fn row_count(text: Str) -> Int {
@@ -65,6 +73,7 @@ spec fn record_count(text: Str) -> Int {
 
 fn read_csv(text: Str, layout: Layout) -> Contents {
   claim if succeeds { result.actions.size == record_count(text) - 1 }  // The first is the header.
+  claim if succeeds { layout.has_nobody_signed_out(result.actions) }
 
   separator = find_separator(text)
   var rows = csv.reader(text, separator), actions = List<Action>()
@@ -142,6 +151,8 @@ fn read_json_lines(text: Str, layout: Layout) -> List<Action> {
   claim if succeeds {
     result.size == text.lines().count(line => not line.is_blank())
   }
+
+  claim if succeeds { layout.has_nobody_signed_out(result) }
 
   paths = Field.all.map(field => layout.names_for(field).flat_map(name => json_paths(name)))
   var actions = List<Action>(), seen = Seen {}
