@@ -1,26 +1,7 @@
 # Notes
 
 ## Open questions
-SPEC.md is a short brief, so these were decided here. The owner may want them otherwise.
-
-- **Whose is an anonymous visit on a shared device?** It goes to the next account that's seen on
-  that device. If there's no next account, or two at the same instant, it's left out, and the report
-  says how many rows that cost. Guessing could credit one person with another's step, and calling
-  it a new visitor could count someone twice.
-- **Should `--as-of` use later sign-ins to tell who's who?** It doesn't, so the report is the one
-  that you'd have had then. If Bob browses on Ann's device before that time, and first signs in
-  after it, Ann gets his steps. Using later rows would mend that, but change past reports.
-- **Is someone a dropout if their furthest attempt has run out, but a shorter one hasn't?** No. They
-  count at their furthest step, as still going.
-- **What is a signup, if it isn't the first step?** It's the first row that carries the person's
-  account ID, unless `--signup` names an action.
-- **Does a source count if it isn't on someone's first visit?** Yes, unless they had already both
-  signed up and started, since many files only record it at signup. In such a file, every source
-  shows 100% as far as the signup. The alternative is to count only the first visit's source.
-- **Are `anonymous_id` and `device_id` the same kind of ID?** A CSV with both uses only the first. A
-  JSON line uses whichever it has, so a visitor with both on one line, and only `device_id` on
-  another, counts twice unless `--device-column` is given. Refusing that would also refuse files
-  that mix web and app events.
+None.
 
 ## Rules that must always hold
 1. Each person counts once, however many devices, attempts or repeated rows they have.
@@ -38,16 +19,23 @@ SPEC.md is a short brief, so these were decided here. The owner may want them ot
 - A step at the last instant of the limit counts, and at that instant the person is still going.
 - Different steps at the same instant count as being in order. A step that's listed twice needs the
   action at two different times.
+- Someone whose furthest attempt has run out, while a shorter one still has time, counts at their
+  furthest step, as still going.
 - Of equally far attempts, the earliest gives the times and detours.
 - A detour has to be strictly later than the last step. Repeating an earlier step is a detour.
+- An anonymous visit on a shared device goes to the next account that's seen there. If there's none,
+  or two at the same instant, it's left out, and the report says how many rows that cost.
 - If only one account ever used a device, its anonymous visits after the last sign-in join it too.
-- Rows after the report's time are left out altogether, even for joining visits to accounts.
+- Rows after the report's time are left out altogether, so `--as-of` doesn't use later sign-ins. If Bob
+  browses on Ann's device before that time, and first signs in after it, Ann gets his steps.
 - `--as-of` is optional. Without it, rows dated in the future are left out, and any other date is
   believed, even if it gets a warning.
 - For the warning about a wrong date, a row with no clear owner is no person, but can be the older row.
 - `--as-of` can't be in the future. A date alone, there or in the file, is the start of that day. An
   `--as-of` after the file's last row is taken as the user's word that nothing happened since.
 - A local time that the clocks repeat is read as the earlier one, and one that they skip as the later.
+- A row that can't be read stops the report.
+- A file that has user IDs, and a row with only an `account_id`, is refused without `--account-column`.
 - A Unix time before 1980 is refused, since it may be a date and time such as 202603020930.
 - Cells are trimmed. Actions, IDs and sources are then compared exactly, including case.
 - An ID or a source of `null`, `\N`, `undefined`, `none`, `nan` or `n/a`, in any case, is missing.
@@ -60,7 +48,11 @@ SPEC.md is a short brief, so these were decided here. The owner may want them ot
 - The warning about stray quotes covers the header too. A line break is LF or CR LF, as between rows.
 - A CSV uses one of each field's usual names, even where its cell is empty. If that name heads
   several columns, as `user_id` and `userId` do, a row uses the first whose value isn't missing. A
-  JSON line uses the first of all the field's usual names whose value isn't missing.
+  JSON line uses the first of all the field's usual names whose value isn't missing. That
+  includes `anonymous_id` and `device_id`, even if it counts a visitor twice.
+- A signup is the first row that carries the person's account ID, unless `--signup` names an action.
+- A person's source is the first that's recorded, even after their first visit, unless by then they had
+  both signed up and started. If a file only records it at signup, every source shows 100% that far.
 - People who haven't signed up are in the week "no signup", and those with no source in "(unknown)".
   Of two sources at the same instant, the one that sorts first wins.
 - A source whose own name contains "(unknown)" is a real source, and is printed in quotes.

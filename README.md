@@ -55,6 +55,11 @@ only partly flattened, as in `"context": {"campaign.source": …}`, isn't found.
 An `account_id` often names a company. So if a file has user IDs too, and some row has only an
 `account_id`, you're asked to choose with `--account-column`.
 
+A CSV with both `anonymous_id` and `device_id` uses only the first, but a JSON line uses whichever it
+has first. So a visitor with an `anonymous_id` on some lines, and only a different `device_id` on
+others, counts twice, unless both IDs lead to the same account. `--device-column device_id` mends that,
+by reading only that ID. Name the one that's on every line.
+
 If signed-out rows have an ID such as `0`, give `--signed-out 0`, once for each such ID. An account ID
 that equals it exactly, after trimming, counts as an empty cell. So it matches the JSON number `0`, but
 not `00` or `0.0`, and `guest` doesn't match `Guest`. Devices and sources aren't affected.

@@ -701,3 +701,15 @@ test "every minimum in --help is accepted, and anything less is refused" with sc
     }
   })
 }
+
+test "--device-column mends a visitor who has two kinds of ID" with scenarios {
+  input = """
+    \{"time":"2020-03-02","event":"a","user_id":null,"anonymous_id":"x","device_id":"d1"}
+    \{"time":"2020-03-02","event":"a","device_id":"d1"}
+    """
+  (column, started) = each(("", "2 people"), ("--device-column device_id", "1 person"))
+  with_tool(() => {
+    result = run_command("- a --within 1h {column}", input: input)
+    expect result.stdout.contains("\n{started} started")
+  })
+}
