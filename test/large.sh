@@ -22,6 +22,10 @@ awk 'BEGIN {
 "$PROGRAM" many.csv visit signup project invite --within 1m > out
 expect_line '240,000 people started: 60,000 completed (25%), 179,999 dropped out, 1 still going'
 
+# The same file with 0 for signed out gives the same report.
+sed 's/,visit,,/,visit,0,/' many.csv > zero.csv
+"$PROGRAM" zero.csv visit signup project invite --within 1m --signed-out 0 | diff out -
+
 # One bot starts 100,000 attempts, and only the last can finish.
 awk 'BEGIN {
   for (i = 0; i < 100000; i++) {

@@ -29,6 +29,19 @@ expect_text out '1 person started: 1 completed (100%)'
 cat events.csv | "$PROGRAM" - visit signup --within 7d > piped
 diff out piped
 
+# Four warnings come together, each on its own line, and after the report even in one stream.
+cat > doubtful.csv <<END
+timestamp,event,user_id,title
+2020-03-02 09:00,visit,0,"My first
+2020-03-02 09:05,signup,ann,iPad 11"
+2020-04-06 09:00,visit,bob,Home
+END
+expect_exit 0 "$PROGRAM" doubtful.csv visit signup --within 7d
+for text in '"signup"' 'line 2 ' '--as-of' '--signed-out'; do expect_text err "$text"; done
+[ "$(grep -c '^funnel: warning: ' err)" = 4 ]
+"$PROGRAM" doubtful.csv visit signup --within 7d > both 2>&1
+cat out err | diff - both
+
 if [ -c /dev/full ]; then
   expect_exit 3 sh -c '"$PROGRAM" events.csv visit signup --within 7d > /dev/full'
   expect_text err 'the output is incomplete'
