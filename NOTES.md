@@ -1,7 +1,10 @@
 # Notes
 
 ## Open questions
-None.
+- **Should any quoted line break get the warning about stray quotes?** It takes a whole row's
+  separators too, as the owner asked. So a row can still be lost without a word, against rule 7, if a
+  second pair of stray quotes in the same row happens to bring it back to the header's number of
+  cells. Warning of every line break would close that, but also warn of any two-line comment.
 
 ## Rules that must always hold
 1. Each person counts once, however many devices, attempts or repeated rows they have.
