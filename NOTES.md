@@ -1,10 +1,7 @@
 # Notes
 
 ## Open questions
-- **Should any quoted line break get the warning about stray quotes?** It takes a whole row's
-  separators too, as the owner asked. So a row can still be lost without a word, against rule 7, if a
-  second pair of stray quotes in the same row happens to bring it back to the header's number of
-  cells. Warning of every line break would close that, but also warn of any two-line comment.
+None.
 
 ## Rules that must always hold
 1. Each person counts once, however many devices, attempts or repeated rows they have.
@@ -12,19 +9,29 @@
 3. Someone whose time limit hasn't run out is never called a dropout.
 4. A device shared by two accounts never merges them into one person.
 5. Each person gets credit for their furthest valid attempt: steps that they really did, in order,
-   within the limit.
+   within the limit, over every choice of ways.
 6. The order of the file's rows doesn't change the report.
-7. No row is left out without my being told.
+7. No row is left out without my being told, but for the limit on stray quotes in README.md.
 8. A warning changes neither the report nor the exit code.
 9. `--signed-out` gives exactly the report that I'd get by emptying those account cells.
+10. Each person who reached a step is on exactly one of its ways, which they really did at that time,
+    so the lines add up to the table of steps.
+11. Adding an `--or` never lowers the number of people who reach any step.
+12. Without `--or`, a step's only way is its own action, and no report or warning mentions ways.
 
 ## Other rules
 - A step at the last instant of the limit counts, and at that instant the person is still going.
-- Different steps at the same instant count as being in order. A step that's listed twice needs the
-  action at two different times.
+- Different steps at the same instant count as being in order. But one action at one instant never does
+  two steps of an attempt, even if its row is repeated. A step that's listed twice needs two different
+  times, whichever ways do it.
 - Someone whose furthest attempt has run out, while a shorter one still has time, counts at their
   furthest step, as still going.
-- Of equally far attempts, the earliest gives the times and detours.
+- Of equally far attempts, the earliest gives the times, ways and detours: by the time of step 1, then
+  of step 2, and so on. If all the times tie, the earlier listed way wins, where they first differ.
+- Neither half of an `--or` is trimmed. An ACTION of only spaces is blank, as a STEP is. Of several bad
+  ones, only the first is named.
+- Missing actions share one warning, which names them step by step, each step's ways in order.
+- The tables of ways are printed even if nobody started.
 - A detour has to be strictly later than the last step. Repeating an earlier step is a detour.
 - An anonymous visit on a shared device goes to the next account that's seen there. If there's none,
   or two at the same instant, it's left out, and the report says how many rows that cost.
@@ -54,6 +61,7 @@
   JSON line uses the first of all the field's usual names whose value isn't missing. That
   includes `anonymous_id` and `device_id`, even if it counts a visitor twice.
 - A signup is the first row that carries the person's account ID, unless `--signup` names an action.
+  If that's a step, any of its ways is a signup. If it's only a way of a step, it stands alone.
 - A person's source is the first that's recorded, even after their first visit, unless by then they had
   both signed up and started. If a file only records it at signup, every source shows 100% that far.
 - People who haven't signed up are in the week "no signup", and those with no source in "(unknown)".

@@ -107,7 +107,8 @@ The file can't settle these questions, so each rule is simple, and has a limit.
   quoted cell holds a line break and at least as many separators as the header has. Only the line on
   which the first such row begins is given, and a real cell of that shape is warned of too. A cell
   with fewer separators is missed, but then the row nearly always has the wrong number of cells, which
-  stops the report.
+  stops the report. A row can still be lost without a word, if a second pair of stray quotes in the
+  same row brings it back to the header's number of cells.
 
 ## What's proved, and what's tested
 The report's counts are proved against the rows that were read, for any rows, steps and limit. The
