@@ -1,14 +1,29 @@
 // Finds how far one person got through the steps, and whether they still have time.
 import ./activity { Action }
 
-pub type Steps = List<Text> where it.size > 0
+pub type StepNames = List<Text> where it.size > 0
 pub type TimeLimit = Duration where it > 0s
+
+// A step's ways are the actions that do it. Its own comes first.
+pub data Step { name: Text, ways: List<Text> }
+pub type Steps = List<Step> where it.size > 0
+
+pub fn Step.new(name: Str) -> Step { Step { name, ways: [name] } }
+
+pub fn Step.is_done_by(self, action: Action) -> Bool { @ways.has(action.name) }
 
 // The limit covers a whole attempt, from its first step to its last.
 pub data Funnel { steps: Steps, limit: TimeLimit }
 
-// The time of each step that was reached.
-pub type Attempt = List<Moment> where it.size > 0
+pub fn Funnel.new(names: StepNames, limit: TimeLimit) -> Funnel {
+  Funnel { steps: names.map(name => Step(name)), limit }
+}
+
+// When a step was done, and how. `way` is a position in that step's ways.
+pub data Deed { time: Moment, way: Size }
+
+// There's a deed for each step that was reached.
+pub type Attempt = List<Deed> where it.size > 0
 
 pub type Outcome = completed | still_going | dropped
 
@@ -23,22 +38,29 @@ pub fn Progress.is_at(self, step: Int, outcome: Outcome) -> Bool {
   @attempt.size - 1 == step and @outcome == outcome
 }
 
-spec fn did(actions: [Action], name: Str, time: Moment) -> Bool {
-  any action in actions { action.name == name and action.time == time }
+spec fn Step.was_done(self, deed: Deed, actions: [Action]) -> Bool {
+  deed.way < @ways.size
+    and any action in actions { action.name == @ways[deed.way] and action.time == deed.time }
 }
 
 pub spec fn Funnel.is_started(self, actions: [Action]) -> Bool {
-  any action in actions { action.name == @steps[0] }
+  any action in actions { @steps[0].is_done_by(action) }
 }
 
-// The person really did each step at its time, in order, within the limit, and no row serves twice.
-pub spec fn Funnel.is_valid(self, attempt: [Moment], actions: [Action]) -> Bool {
+// The person really did each step in that way at that time, in order and within the limit. Steps
+// that share an instant are different steps, done by different actions.
+pub spec fn Funnel.is_valid(self, attempt: [Deed], actions: [Action]) -> Bool {
   attempt.size <= @steps.size
-    and (every step, time in attempt { did(actions, @steps[step], time) })
-    and (every time in attempt { time.micros() - attempt[0].micros() <= @limit.micros() })
-    and every step, time in attempt {
+    and (every step, deed in attempt { @steps[step].was_done(deed, actions) })
+    and (every deed in attempt {
+      deed.time.micros() - attempt[0].time.micros() <= @limit.micros()
+    })
+    and every step, deed in attempt {
       every earlier in 0..step {
-        attempt[earlier] < time or (attempt[earlier] == time and @steps[earlier] != @steps[step])
+        attempt[earlier].time < deed.time
+          or (attempt[earlier].time == deed.time
+            and @steps[earlier].name != @steps[step].name
+            and @steps[earlier].ways[attempt[earlier].way] != @steps[step].ways[deed.way])
       }
     }
 }
@@ -46,13 +68,13 @@ pub spec fn Funnel.is_valid(self, attempt: [Moment], actions: [Action]) -> Bool 
 // Every time limit that this person ever started had run out by `moment`.
 pub spec fn Funnel.has_run_out(self, actions: [Action], moment: Moment) -> Bool {
   every action in actions {
-    if action.name == @steps[0] { action.time.micros() + @limit.micros() < moment.micros() }
+    if @steps[0].is_done_by(action) { action.time.micros() + @limit.micros() < moment.micros() }
   }
 }
 
 // Some valid attempt of this person's gets as far as `step`.
 pub spec fn Funnel.reaches(self, actions: [Action], step: Int) -> Bool {
-  any attempt: List<Moment> { attempt.size > step and @is_valid(attempt, actions) }
+  any attempt: List<Deed> { attempt.size > step and @is_valid(attempt, actions) }
 }
 
 // The person's furthest attempt ends at `step`, and that's short of the finish.
@@ -75,7 +97,7 @@ pub fn Funnel.progress(self, actions: [Action], as_of: Moment) -> Progress? {
   claim (result is not none) == @reaches(actions, 0)
   claim if result is some(progress) { progress.describes(self, actions, as_of) }
   claim if result is some(progress) {
-    @is_valid(progress.attempt, actions) and every other: List<Moment> {
+    @is_valid(progress.attempt, actions) and every other: List<Deed> {
       if @is_valid(other, actions) { other.size <= progress.attempt.size }
     }
   }
@@ -92,7 +114,7 @@ pub fn Funnel.progress(self, actions: [Action], as_of: Moment) -> Progress? {
   if attempt.size == @steps.size { return Progress { attempt, outcome: :completed } }
 
   // Any attempt that's still open could yet be completed, even if it isn't the furthest.
-  has_time = actions.any(action => action.name == @steps[0] and as_of - action.time <= @limit)
+  has_time = actions.any(action => @steps[0].is_done_by(action) and as_of - action.time <= @limit)
   Progress { attempt, outcome: if has_time { :still_going } else { :dropped } }
 }
 
@@ -100,84 +122,85 @@ pub fn Funnel.progress(self, actions: [Action], as_of: Moment) -> Progress? {
 fn Funnel.furthest_attempt(self, actions: [Action]) -> Attempt? {
   claim (result is not none) == @is_started(actions)
   claim if result is some(best) {
-    @is_valid(best, actions) and every other: List<Moment> {
+    @is_valid(best, actions) and every other: List<Deed> {
       if @is_valid(other, actions) { other.size <= best.size }
     }
   }
 
-  step_times = @steps.map(step => sorted_times(actions, step))
-  var best = List<Moment>()
-  for index, start in step_times[0] {
+  chances = @steps.map(step => step.chances(actions))
+  var best = List<Deed>()
+  for index, start in chances[0] {
     invariant @is_valid(best, actions) and (best.size > 0) == (index > 0)
-    invariant every other: List<Moment> {
-      if other.size > 0 and @is_valid(other, actions) and step_times[0][..index].has(other[0]) {
+    invariant every other: List<Deed> {
+      if other.size > 0 and @is_valid(other, actions) and chances[0][..index].has(other[0]) {
         other.size <= best.size
       }
     }
 
-    attempt = @attempt_from(start, step_times, actions)
+    attempt = @attempt_from(start, chances, actions)
     if attempt.size > best.size { best = attempt }
   }
 
   Attempt.of(best)
 }
 
-spec fn lists_times(times: [Moment], actions: [Action], name: Str) -> Bool {
-  (every later, time in times {
-    every earlier in 0..later { times[earlier] <= time }
-  })
-    and (every time in times { did(actions, name, time) })
-    and every action in actions {
-      if action.name == name { times.has(action.time) }
-    }
+spec fn Step.has_chances(self, chances: [Deed], actions: [Action]) -> Bool {
+  (every later, deed in chances {
+    every earlier in 0..later { chances[earlier].time <= deed.time }
+  }) and every deed: Deed { chances.has(deed) == @was_done(deed, actions) }
 }
 
-fn sorted_times(actions: [Action], name: Str) -> List<Moment> {
-  claim lists_times(result, actions, name)
+// Lists each time and way that the person did this step, in order.
+fn Step.chances(self, actions: [Action]) -> List<Deed> {
+  claim @has_chances(result, actions)
 
-  actions.filter(action => action.name == name).map(action => action.time).sorted()
+  var deeds = List<Deed>()
+  for way, name in @ways {
+    for action in actions {
+      if action.name == name { deeds.push(Deed { time: action.time, way }) }
+    }
+  }
+
+  deeds.sort_by(deed => deed.time)
+  deeds.dedup()
+  deeds
 }
 
 // Taking each step at its first chance leaves the most time for the rest. Only the claims read
 // `actions`.
-fn Funnel.attempt_from(
-  self,
-  start: Moment,
-  step_times: [List<Moment>],
-  actions: [Action],
-) -> List<Moment> {
-  proved require step_times.size == @steps.size and did(actions, @steps[0], start)
-  proved require every step, times in step_times { lists_times(times, actions, @steps[step]) }
+fn Funnel.attempt_from(self, start: Deed, chances: [List<Deed>], actions: [Action]) -> List<Deed> {
+  proved require chances.size == @steps.size and @steps[0].was_done(start, actions)
+  proved require every step, deeds in chances { @steps[step].has_chances(deeds, actions) }
   claim result.size > 0 and @is_valid(result, actions)
-  claim every other: List<Moment> {
+  claim every other: List<Deed> {
     if other.size > 0 and other[0] == start and @is_valid(other, actions) {
       other.size <= result.size
     }
   }
 
-  var attempt: List<Moment> = [start]
+  var attempt: List<Deed> = [start]
   for step in 1..@steps.size {
     invariant attempt.size == step and attempt[0] == start and @is_valid(attempt, actions)
-    invariant every other: List<Moment> {
+    invariant every other: List<Deed> {
       if other.size > 0 and other[0] == start and @is_valid(other, actions) {
-        every done in 0..min(step, other.size) { attempt[done] <= other[done] }
+        every done in 0..min(step, other.size) { attempt[done].time <= other[done].time }
       }
     }
 
-    chances = step_times[step]
-    time = chances.get(chances.partition_point(time => not @can_follow(attempt, time))) else break
-    if time - start > @limit { break }
-    attempt.push(time)
+    first = chances[step].partition_point(deed => not @can_follow(attempt, deed.time))
+    deed = chances[step].get(first) else break
+    if deed.time - start.time > @limit { break }
+    attempt.push(deed)
   }
 
   attempt
 }
 
-// Clocks are coarse, so different actions may share an instant. But an action that's listed twice
-// has to happen at two different times, or one row could pass for both steps.
-fn Funnel.can_follow(self, attempt: [Moment], time: Moment) -> Bool {
-  next_step = @steps[attempt.size]
+// Clocks are coarse, so different steps may share an instant. But a step that's listed twice has to
+// happen at two different times.
+fn Funnel.can_follow(self, attempt: [Deed], time: Moment) -> Bool {
+  next_name = @steps[attempt.size].name
   every step, earlier in attempt {
-    if @steps[step] == next_step { earlier < time } else { earlier <= time }
+    if @steps[step].name == next_name { earlier.time < time } else { earlier.time <= time }
   }
 }

@@ -2,7 +2,7 @@ import ./helpers { history, hour, ten_hour_funnel }
 
 fn furthest_hours(steps: Str, actions: Str) -> List<Int> {
   attempt = ten_hour_funnel(steps).furthest_attempt(history(actions)) else return []
-  attempt.map(time => (time - hour(0)) / 1h)
+  attempt.map(deed => (deed.time - hour(0)) / 1h)
 }
 
 fn outcome(actions: Str, as_of: Moment) -> Outcome? {

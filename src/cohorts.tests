@@ -10,11 +10,11 @@ fn signup(hours: Int, source: Text? = none) -> Action {
 }
 
 fn week(actions: [Action], rules: CohortRules = CohortRules {}) -> Text {
-  "{rules.cohort(actions, "visit").week else return "none"}"
+  "{rules.cohort(actions, Step("visit")).week else return "none"}"
 }
 
 fn source(actions: [Action], first_step: Str) -> Text? {
-  CohortRules {}.cohort(actions, first_step).source
+  CohortRules {}.cohort(actions, Step(first_step)).source
 }
 
 test "the week is the one in which the account is first seen, from Monday to Sunday" {

@@ -20,10 +20,10 @@ pub fn aftermath(funnel: Funnel, attempt: Attempt, actions: [Action]) -> Afterma
   step = attempt.size - 1
   var found = Aftermath { step, detours: Set(), did_next_step_late: false }
   for action in actions {
-    if action.name.is_empty() or action.time <= attempt[step] { continue }
-    if action.time - attempt[0] <= funnel.limit {
+    if action.name.is_empty() or action.time <= attempt[step].time { continue }
+    if action.time - attempt[0].time <= funnel.limit {
       found.detours.add(action.name)
-    } else if action.name == funnel.steps[step + 1] {
+    } else if funnel.steps[step + 1].is_done_by(action) {
       found.did_next_step_late = true
     }
   }

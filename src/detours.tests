@@ -1,9 +1,9 @@
-import ./helpers { history, hour, ten_hour_funnel }
+import ./helpers { attempt_at, history, hour, ten_hour_funnel }
 
 // Everyone here did step a at hour 0 and step b at hour 2, and never got to c in time.
 fn exits(people: [Str], step: Int = 1) -> Exits {
   funnel = ten_hour_funnel("a b c")
-  exits_after(step, people.map(text => aftermath(funnel, [hour(0), hour(2)], history(text))))
+  exits_after(step, people.map(text => aftermath(funnel, attempt_at([0, 2]), history(text))))
 }
 
 fn listed(people: [Str]) -> Text {
@@ -32,5 +32,5 @@ test "a dropout shows up only at their own step" {
 
 test "a row with no action's name isn't a detour" {
   rows = [Action { name: "", time: hour(1) }]
-  expect aftermath(ten_hour_funnel("a b"), [hour(0)], rows).detours.is_empty()
+  expect aftermath(ten_hour_funnel("a b"), attempt_at([0]), rows).detours.is_empty()
 }

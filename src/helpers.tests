@@ -1,12 +1,12 @@
 import ./activity { Action }
-import ./attempts { Funnel }
+import ./attempts { Attempt, Deed, Funnel }
 
 // The time that's `hours` into Monday, 2 March 2026, in UTC.
 pub fn hour(hours: Int) -> Moment { Moment.from_seconds(1_772_409_600) + 1h * hours }
 
-pub fn ten_hour_funnel(steps: Str) -> Funnel {
-  Funnel { steps: steps.words().map(step => "{step}"), limit: 10h }
-}
+pub fn ten_hour_funnel(steps: Str) -> Funnel { Funnel(steps.words().map(step => "{step}"), 10h) }
+
+pub fn attempt_at(hours: [Int]) -> Attempt { hours.map(at => Deed { time: hour(at), way: 0 }) }
 
 // Reads "a0 b3" as action a at hour 0, and action b at hour 3.
 pub fn history(text: Str) -> List<Action> {

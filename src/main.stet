@@ -7,7 +7,7 @@ import system
 import tzdata
 import unicode
 import zone
-import ./attempts { Funnel, Steps, TimeLimit }
+import ./attempts { Funnel, StepNames, TimeLimit }
 import ./cohorts { CohortRules }
 import ./doubts
 import ./input { Contents, Field, InputError, Layout }
@@ -23,7 +23,7 @@ type DetourCount = Int where it >= 1
 // and is - for standard input. Each STEP is an action's name.
 data Options {
   file: cli.FileOrDash,
-  steps: Steps,
+  steps: StepNames,
   within: TimeLimit,  // the time allowed from the first step to the last, such as 7d or 36h
   as_of: Text?,  // report as of this time, instead of the time of the file's latest row
   detours: DetourCount = 5,  // how many detours to list at each step
@@ -69,7 +69,7 @@ fn Options.layout(self) -> Layout {
 fn Options.request(self, local_zone: zone.Zone) -> Request {
   if @steps.any(step => step.is_blank()) { fail BadOption { message: "a STEP can't be blank" } }
   var request = Request {
-    funnel: Funnel { steps: @steps, limit: @within },
+    funnel: Funnel(@steps, @within),
     cohort_rules: CohortRules { signup_action: @signup, local_zone },
   }
 

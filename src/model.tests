@@ -75,7 +75,7 @@ pub fn World.real_report(self) -> Report {
   })
 
   request = Request {
-    funnel: Funnel { steps: @steps, limit: 24h * @limit },
+    funnel: Funnel(@steps, 24h * @limit),
     as_of: @as_of.map(day => @moment(day)),
     cohort_rules: CohortRules { signup_action: optional(@signup), local_zone: @local_zone() },
   }

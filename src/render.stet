@@ -37,7 +37,7 @@ fn steps_table(report: Report) -> Text {
   for step, count in report.overall {
     is_last = step == report.overall.size - 1
     rows.push([
-      "{step + 1}. {report.funnel.steps[step]}",
+      "{step + 1}. {report.funnel.steps[step].name}",
       count.reached.with_commas(),
       wording.percent(count.reached, report.overall[0].reached),
       if step == 0 {
@@ -58,7 +58,7 @@ fn timings_table(report: Report) -> Text {
   if steps.size == 1 { return "" }
   var rows: List<List<Text>> = [["Time taken", "Median", "90% within"]]
   for step, timing in report.step_timings {
-    rows.push(timing_row("{steps[step]} to {steps[step + 1]}", timing))
+    rows.push(timing_row("{steps[step].name} to {steps[step + 1].name}", timing))
   }
 
   if steps.size > 2 {
@@ -78,8 +78,8 @@ fn detour_tables(report: Report, max_detours: Int) -> Text {
   for step, exits in report.exits {
     dropped = report.overall[step].dropped
     if dropped == 0 { continue }
-    next_step = report.funnel.steps[step + 1]
-    heading = "Instead of {next_step}, after {report.funnel.steps[step]}"
+    next_step = report.funnel.steps[step + 1].name
+    heading = "Instead of {next_step}, after {report.funnel.steps[step].name}"
     var rows: List<List<Text>> = [[heading, "People", "Of {dropped.with_commas()} dropped"]]
     for detour in exits.detours.first_items(max_detours) {
       rows.push(share_row(detour.name, detour.people, dropped))

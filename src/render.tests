@@ -62,7 +62,7 @@ fn expect_steps(page: Str, numbers: Report) {
     StepCount { reached, still_going, dropped: dropped_here } = counts[step]
     of_prior = if step == 0 { "-" } else { wording.percent(reached, counts[step - 1].reached) }
     stopped = if step == counts.size - 1 { "- -" } else { "{dropped_here} {still_going}" }
-    "{step + 1}. {numbers.funnel.steps[step]} {reached} {wording.percent(reached, started)}"
+    "{step + 1}. {numbers.funnel.steps[step].name} {reached} {wording.percent(reached, started)}"
       + " {of_prior} {stopped}"
   })
 }

@@ -126,7 +126,7 @@ spec fn Report.merges_no_accounts(self, actions: [Action]) -> Bool {
   every accounts: Set<Text> {
     if every account in accounts {
       any action in actions {
-        action.account == account and action.name == @funnel.steps[0] and action.time <= @as_of
+        action.account == account and @funnel.steps[0].is_done_by(action) and action.time <= @as_of
       }
     } {
       @overall[0].reached >= accounts.size
@@ -137,7 +137,7 @@ spec fn Report.merges_no_accounts(self, actions: [Action]) -> Bool {
 // While even the file's earliest attempt has time left, no step shows a dropout.
 spec fn Report.blames_nobody_early(self, actions: [Action]) -> Bool {
   if every action in actions {
-    action.name != @funnel.steps[0]
+    not @funnel.steps[0].is_done_by(action)
       or @as_of.micros() - action.time.micros() <= @funnel.limit.micros()
   } {
     every count in @overall { count.dropped == 0 }
@@ -338,7 +338,7 @@ proof fn accounts_are_starters(everyone: People, rows: [Action], funnel: Funnel)
   require everyone.are_owners_of(rows)
   claim every accounts: Set<Text> {
     if every account in accounts {
-      any row in rows { row.account == account and row.name == funnel.steps[0] }
+      any row in rows { row.account == account and funnel.steps[0].is_done_by(row) }
     } {
       starters(everyone, funnel).size >= accounts.size
     }
@@ -358,7 +358,8 @@ proof fn accounts_are_starters(everyone: People, rows: [Action], funnel: Funnel)
 proof fn starters_have_time(everyone: People, rows: [Action], funnel: Funnel, as_of: Moment) {
   require everyone.are_owners_of(rows)
   claim if every row in rows {
-    row.name != funnel.steps[0] or as_of.micros() - row.time.micros() <= funnel.limit.micros()
+    not funnel.steps[0].is_done_by(row)
+      or as_of.micros() - row.time.micros() <= funnel.limit.micros()
   } {
     every history in starters(everyone, funnel) { not funnel.has_run_out(history, as_of) }
   }

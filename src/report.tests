@@ -5,9 +5,7 @@ fn by_account(account: Str, name: Str, hours: Int) -> Action {
   Action { name, time: hour(hours), account }
 }
 
-fn three_steps() -> Request {
-  Request { funnel: Funnel { steps: ["a", "b", "c"], limit: 10h } }
-}
+fn three_steps() -> Request { Request { funnel: Funnel(["a", "b", "c"], 10h) } }
 
 fn sample() -> List<Action> {
   [
@@ -58,7 +56,7 @@ test "there's no report on the future, or on nothing" {
 // Few random histories finish a funnel this long.
 test "the time from start to finish covers every step, and only those who finished" {
   actions = sample() + [by_account("finished", "d", 7), by_account("stalled", "c", 5)]
-  request = Request { funnel: Funnel { steps: ["a", "b", "c", "d"], limit: 10h } }
+  request = Request { funnel: Funnel(["a", "b", "c", "d"], 10h) }
   expect build(actions, request, now: hour(20)).total_timing
     == Timing { median: 7h, ninetieth_percentile: 7h }
 }

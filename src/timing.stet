@@ -7,7 +7,8 @@ pub data Timing { median: Duration, ninetieth_percentile: Duration }
 pub fn between(people: [Progress], from: Size, to: Size) -> Timing? {
   require from <= to
 
-  var waits = people.filter_map(person => (try person.attempt.get(to)) - person.attempt[from])
+  var waits =
+    people.filter_map(person => (try person.attempt.get(to)).time - person.attempt[from].time)
   if waits.is_empty() { return none }
   waits.sort()
   Timing {

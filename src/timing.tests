@@ -1,8 +1,6 @@
-import ./helpers { hour }
+import ./helpers { attempt_at }
 
-fn at_hours(hours: [Int]) -> Progress {
-  Progress { attempt: hours.map(hours_in => hour(hours_in)), outcome: :dropped }
-}
+fn at_hours(hours: [Int]) -> Progress { Progress { attempt: attempt_at(hours), outcome: :dropped } }
 
 fn timing_of(waits: [Int]) -> Timing? { between(waits.map(wait => at_hours([0, wait])), 0, 1) }
 
