@@ -1,5 +1,6 @@
 // Finds how far one person got through the steps, and whether they still have time.
 import ./activity { Action }
+import ./search
 
 pub type StepNames = List<Text> where it.size > 0
 pub type TimeLimit = Duration where it > 0s
@@ -17,6 +18,13 @@ pub data Funnel { steps: Steps, limit: TimeLimit }
 
 pub fn Funnel.new(names: StepNames, limit: TimeLimit) -> Funnel {
   Funnel { steps: names.map(name => Step(name)), limit }
+}
+
+// Makes `action` do the step called `name` too, wherever that's listed.
+pub fn Funnel.add_way(edit self, name: Str, action: Str) {
+  for edit step in @steps {
+    if step.name == name { step.ways.push_unique(action) }
+  }
 }
 
 // When a step was done, and how. `way` is a position in that step's ways.
@@ -38,7 +46,7 @@ pub fn Progress.is_at(self, step: Int, outcome: Outcome) -> Bool {
   @attempt.size - 1 == step and @outcome == outcome
 }
 
-spec fn Step.was_done(self, deed: Deed, actions: [Action]) -> Bool {
+pub spec fn Step.was_done(self, deed: Deed, actions: [Action]) -> Bool {
   deed.way < @ways.size
     and any action in actions { action.name == @ways[deed.way] and action.time == deed.time }
 }
@@ -110,97 +118,10 @@ pub fn Funnel.progress(self, actions: [Action], as_of: Moment) -> Progress? {
     (progress.outcome == :dropped) == @has_run_out(actions, as_of)
   }
 
-  attempt = try @furthest_attempt(actions)
+  attempt = try search.furthest_attempt(self, actions)
   if attempt.size == @steps.size { return Progress { attempt, outcome: :completed } }
 
   // Any attempt that's still open could yet be completed, even if it isn't the furthest.
   has_time = actions.any(action => @steps[0].is_done_by(action) and as_of - action.time <= @limit)
   Progress { attempt, outcome: if has_time { :still_going } else { :dropped } }
-}
-
-// Each time that the person did the first step starts an attempt. The earliest wins a tie.
-fn Funnel.furthest_attempt(self, actions: [Action]) -> Attempt? {
-  claim (result is not none) == @is_started(actions)
-  claim if result is some(best) {
-    @is_valid(best, actions) and every other: List<Deed> {
-      if @is_valid(other, actions) { other.size <= best.size }
-    }
-  }
-
-  chances = @steps.map(step => step.chances(actions))
-  var best = List<Deed>()
-  for index, start in chances[0] {
-    invariant @is_valid(best, actions) and (best.size > 0) == (index > 0)
-    invariant every other: List<Deed> {
-      if other.size > 0 and @is_valid(other, actions) and chances[0][..index].has(other[0]) {
-        other.size <= best.size
-      }
-    }
-
-    attempt = @attempt_from(start, chances, actions)
-    if attempt.size > best.size { best = attempt }
-  }
-
-  Attempt.of(best)
-}
-
-spec fn Step.has_chances(self, chances: [Deed], actions: [Action]) -> Bool {
-  (every later, deed in chances {
-    every earlier in 0..later { chances[earlier].time <= deed.time }
-  }) and every deed: Deed { chances.has(deed) == @was_done(deed, actions) }
-}
-
-// Lists each time and way that the person did this step, in order.
-fn Step.chances(self, actions: [Action]) -> List<Deed> {
-  claim @has_chances(result, actions)
-
-  var deeds = List<Deed>()
-  for way, name in @ways {
-    for action in actions {
-      if action.name == name { deeds.push(Deed { time: action.time, way }) }
-    }
-  }
-
-  deeds.sort_by(deed => deed.time)
-  deeds.dedup()
-  deeds
-}
-
-// Taking each step at its first chance leaves the most time for the rest. Only the claims read
-// `actions`.
-fn Funnel.attempt_from(self, start: Deed, chances: [List<Deed>], actions: [Action]) -> List<Deed> {
-  proved require chances.size == @steps.size and @steps[0].was_done(start, actions)
-  proved require every step, deeds in chances { @steps[step].has_chances(deeds, actions) }
-  claim result.size > 0 and @is_valid(result, actions)
-  claim every other: List<Deed> {
-    if other.size > 0 and other[0] == start and @is_valid(other, actions) {
-      other.size <= result.size
-    }
-  }
-
-  var attempt: List<Deed> = [start]
-  for step in 1..@steps.size {
-    invariant attempt.size == step and attempt[0] == start and @is_valid(attempt, actions)
-    invariant every other: List<Deed> {
-      if other.size > 0 and other[0] == start and @is_valid(other, actions) {
-        every done in 0..min(step, other.size) { attempt[done].time <= other[done].time }
-      }
-    }
-
-    first = chances[step].partition_point(deed => not @can_follow(attempt, deed.time))
-    deed = chances[step].get(first) else break
-    if deed.time - start.time > @limit { break }
-    attempt.push(deed)
-  }
-
-  attempt
-}
-
-// Clocks are coarse, so different steps may share an instant. But a step that's listed twice has to
-// happen at two different times.
-fn Funnel.can_follow(self, attempt: [Deed], time: Moment) -> Bool {
-  next_name = @steps[attempt.size].name
-  every step, earlier in attempt {
-    if @steps[step].name == next_name { earlier.time < time } else { earlier.time <= time }
-  }
 }

@@ -1,7 +1,7 @@
 import ./helpers { history, hour, ten_hour_funnel }
 
 fn furthest_hours(steps: Str, actions: Str) -> List<Int> {
-  attempt = ten_hour_funnel(steps).furthest_attempt(history(actions)) else return []
+  attempt = search.furthest_attempt(ten_hour_funnel(steps), history(actions)) else return []
   attempt.map(deed => (deed.time - hour(0)) / 1h)
 }
 

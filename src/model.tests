@@ -19,6 +19,7 @@ pub data Row { day: Int, name: Text, account: Text, device: Text, source: Text }
 pub data World {
   rows: List<Row>,
   steps: List<Text>,
+  ors: List<(Text, Text)> = [],  // Each is a step, and another action that does it.
   limit: Int,
   today: Int,
   as_of: Int?,
@@ -57,6 +58,31 @@ pub fn random_world(edit rng: random.Rng) -> World {
   }
 }
 
+pub fn random_world_with_ways(edit rng: random.Rng) -> World {
+  var world = random_world(edit rng)
+  for _ in 0..=rng.below(4) {
+    world.ors.push((pick(edit rng, world.steps.join(",")), pick(edit rng, "a,b,c,x")))
+  }
+
+  world
+}
+
+// Nearly everything happens at one instant, so that the steps compete for the same actions.
+fn crowded_world(edit rng: random.Rng) -> World {
+  var world = random_world(edit rng)
+  world.steps = List.filled_by(3 + rng.below(4), _ => pick(edit rng, "a,b,c,d,e,f,g,h"))
+  for _ in 0..world.steps.size * 3 {
+    world.ors.push((pick(edit rng, world.steps.join(",")), pick(edit rng, "a,b,c,d,x")))
+  }
+
+  for edit row in world.rows {
+    row.day = [0, 1, 1, 1, 1, 2][rng.below(6)]
+    row.name = pick(edit rng, "a,b,c,d,x")
+  }
+
+  world
+}
+
 pub fn World.moment(self, day: Int) -> Moment { hour(day * 24 + @hour_of_day) }
 
 pub fn World.local_zone(self) -> zone.Zone { tzdata.load(@zone_name) else panic("that's a zone") }
@@ -74,8 +100,10 @@ pub fn World.real_report(self) -> Report {
     source: optional(row.source),
   })
 
+  var funnel = Funnel(@steps, 24h * @limit)
+  for (step, action) in @ors { funnel.add_way(step, action) }
   request = Request {
-    funnel: Funnel(@steps, 24h * @limit),
+    funnel,
     as_of: @as_of.map(day => @moment(day)),
     cohort_rules: CohortRules { signup_action: optional(@signup), local_zone: @local_zone() },
   }
@@ -126,21 +154,36 @@ pub fn World.day_before_gap(self) -> Int? {
   rows.map(row => row.day).filter(other => day - other > 3).max()
 }
 
-// Lists the days of every valid attempt, of every length.
-fn World.all_attempts(self, rows: [Row]) -> List<List<Int>> {
-  var found = List<List<Int>>(), partial: List<List<Int>> = [[]]
-  for step in @steps {
-    var longer = List<List<Int>>()
-    for days in partial {
-      for row in rows.filter(row => row.name == step) {
-        is_in_time = days.all(day => day <= row.day <= day + @limit)
-        is_reused = any earlier, day in days { @steps[earlier] == step and day == row.day }
-        if is_in_time and not is_reused { longer.push_unique(days + [row.day]) }
+fn World.ways(self, step: Text) -> List<Text> {
+  Set.of([step] + @ors.filter(pair => pair.0 == step).map(pair => pair.1)).keys()
+}
+
+// The day of each step that an attempt reached, and the position of the way that it used.
+data Route { days: List<Int>, ways: List<Int> }
+
+// Lists every valid attempt, of every length.
+fn World.all_attempts(self, rows: [Row]) -> List<Route> {
+  ways = @steps.map(step => @ways(step))
+  var found = List<Route>(), partial: List<Route> = [Route { days: [], ways: [] }]
+  for at, step in @steps {
+    var longer = Set<Route>()
+    for route in partial {
+      for row in rows {
+        way = ways[at].find(row.name) else continue
+        is_in_time = route.days.all(day => day <= row.day <= day + @limit)
+        is_reused = any earlier, day in route.days {
+          day == row.day
+            and (@steps[earlier] == step or ways[earlier][route.ways[earlier]] == row.name)
+        }
+
+        if is_in_time and not is_reused {
+          longer.add(Route { days: route.days + [row.day], ways: route.ways + [way] })
+        }
       }
     }
 
-    found.extend(longer)
-    partial = longer
+    partial = longer.keys()
+    found.extend(partial)
   }
 
   found
@@ -149,7 +192,7 @@ fn World.all_attempts(self, rows: [Row]) -> List<List<Int>> {
 data Person { rows: List<Row>, days: List<Int>, has_time: Bool, week: time.Date?, source: Text? }
 
 fn World.person(self, rows: [Row], report_day: Int) -> Person? {
-  attempts = @all_attempts(rows)
+  attempts = @all_attempts(rows).map(route => route.days)
   days = try attempts.min_by(attempt => (-attempt.size, attempt))
   signups = rows.filter(row => if @signup == "" { row.account != "" } else { row.name == @signup })
   signup = signups.map(row => row.day).min()
@@ -202,7 +245,7 @@ fn World.check_step(self, real: Report, people: [Person], step: Int) {
     row.name != "" and person.days[step] < row.day <= person.days[0] + @limit
   }))
 
-  detours = ["a", "b", "c", "x"].map(name => {
+  detours = ["a", "b", "c", "d", "x"].map(name => {
     Detour { name, people: instead.count(rows => rows.any(row => row.name == name)) }
   })
 
@@ -210,7 +253,9 @@ fn World.check_step(self, real: Report, people: [Person], step: Int) {
   expect exits.detours == detours.filter(it => it.people > 0).sorted_by(it => -it.people)
   expect exits.did_nothing == instead.count(rows => rows.is_empty())
   expect exits.did_next_step_late == dropouts.count(person => {
-    person.rows.any(row => row.name == @steps[step + 1] and row.day > person.days[0] + @limit)
+    person.rows.any(
+      row => @ways(@steps[step + 1]).has(row.name) and row.day > person.days[0] + @limit
+    )
   })
 }
 
@@ -249,9 +294,34 @@ test "the report matches the model" (seed: u64) {
   random_world(edit rng).check()
 }
 
+test "the report matches the model when steps have several ways" (seed: u64) {
+  var rng = random.new(seed)
+  random_world_with_ways(edit rng).check()
+}
+
+test "the report matches the model when steps compete for actions" (seed: u64) {
+  var rng = random.new(seed)
+  crowded_world(edit rng).check()
+}
+
+test "an --or, wherever it's given, never lowers the number who reach a step" (seed: u64) {
+  var rng = random.new(seed)
+  var world = if each(false, true) {
+    crowded_world(edit rng)
+  } else {
+    random_world_with_ways(edit rng)
+  }
+
+  with_it = world.real_report() catch _ { return }
+  _ = world.ors.remove(rng.below(world.ors.size))
+  for step, count in world.real_report().overall {
+    expect count.reached <= with_it.overall[step].reached
+  }
+}
+
 test "neither the order of the rows nor repeating them changes the counts" (seed: u64) {
   var rng = random.new(seed)
-  world = random_world(edit rng)
+  world = if each(false, true) { crowded_world(edit rng) } else { random_world(edit rng) }
   var rows = world.rows + world.rows
   rng.shuffle(edit rows)
   once = world.real_report() catch refusal {
