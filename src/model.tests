@@ -5,7 +5,7 @@ import time
 import tzdata
 import zone
 import ./activity { Action }
-import ./attempts { Funnel }
+import ./attempts { Deed, Funnel }
 import ./cohorts { CohortRules }
 import ./detours { Detour }
 import ./helpers { hour }
@@ -91,6 +91,12 @@ fn optional(text: Str) -> Text? {
   if text.is_empty() { none } else { text }
 }
 
+fn World.funnel(self) -> Funnel {
+  var funnel = Funnel(@steps, 24h * @limit)
+  for (step, action) in @ors { funnel.add_way(step, action) }
+  funnel
+}
+
 pub fn World.real_report(self) -> Report {
   actions = @rows.map(row => Action {
     time: @moment(row.day),
@@ -100,10 +106,8 @@ pub fn World.real_report(self) -> Report {
     source: optional(row.source),
   })
 
-  var funnel = Funnel(@steps, 24h * @limit)
-  for (step, action) in @ors { funnel.add_way(step, action) }
   request = Request {
-    funnel,
+    funnel: @funnel(),
     as_of: @as_of.map(day => @moment(day)),
     cohort_rules: CohortRules { signup_action: optional(@signup), local_zone: @local_zone() },
   }
@@ -189,20 +193,24 @@ fn World.all_attempts(self, rows: [Row]) -> List<Route> {
   found
 }
 
+fn winner(attempts: [Route]) -> Route? {
+  attempts.min_by(attempt => (-attempt.days.size, attempt.days, attempt.ways))
+}
+
 data Person { rows: List<Row>, days: List<Int>, has_time: Bool, week: time.Date?, source: Text? }
 
 fn World.person(self, rows: [Row], report_day: Int) -> Person? {
-  attempts = @all_attempts(rows).map(route => route.days)
-  days = try attempts.min_by(attempt => (-attempt.size, attempt))
+  attempts = @all_attempts(rows)
+  days = (try winner(attempts)).days
   signups = rows.filter(row => if @signup == "" { row.account != "" } else { row.name == @signup })
   signup = signups.map(row => row.day).min()
-  first_start = try attempts.map(attempt => attempt[0]).min()
+  first_start = try attempts.map(attempt => attempt.days[0]).min()
   sourced =
     rows.filter(row => row.source != "" and row.day <= max(first_start, signup else row.day))
   Person {
     rows,
     days,
-    has_time: attempts.any(attempt => attempt[0] + @limit >= report_day),
+    has_time: attempts.any(attempt => attempt.days[0] + @limit >= report_day),
     week: signup.map(day => @monday(day)),
     source: sourced.min_by(row => (row.day, row.source))?.source,
   }
@@ -302,6 +310,18 @@ test "the report matches the model when steps have several ways" (seed: u64) {
 test "the report matches the model when steps compete for actions" (seed: u64) {
   var rng = random.new(seed)
   crowded_world(edit rng).check()
+}
+
+test "the winning attempt has the model's times and ways" (seed: u64) {
+  var rng = random.new(seed)
+  world = crowded_world(edit rng)
+  for rows in world.rows.chunks(8) {
+    actions = rows.map(row => Action { time: world.moment(row.day), name: row.name })
+    attempt: List<Deed> = world.funnel().progress(actions, world.moment(9))?.attempt else []
+    expected = winner(world.all_attempts(rows)) else Route { days: [], ways: [] }
+    expect attempt.map(deed => deed.time) == expected.days.map(day => world.moment(day))
+    expect attempt.map(deed => Int(deed.way)) == expected.ways
+  }
 }
 
 test "an --or, wherever it's given, never lowers the number who reach a step" (seed: u64) {

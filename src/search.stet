@@ -21,7 +21,27 @@ pub fn furthest_attempt(funnel: Funnel, actions: [Action]) -> Attempt? {
     if attempt.size > best.size { best = attempt }
   }
 
-  Attempt.of(best)
+  Attempt.of(search.with_earliest_ways(best))
+}
+
+// Keeps the attempt's times, and gives each step in turn the first way that still allows them.
+fn Search.with_earliest_ways(self, take attempt: List<Deed>) -> List<Deed> {
+  for step in 0..attempt.size {
+    for deed in @chances_at(step, attempt[step].time) {
+      if deed.way >= attempt[step].way or @holder(attempt[..step], step, deed) is not none {
+        continue
+      }
+
+      rival = @extended(attempt[..step] + [deed], kept: step + 1)
+      if have_same_times(rival, attempt) { attempt = rival }
+    }
+  }
+
+  attempt
+}
+
+fn have_same_times(a: [Deed], b: [Deed]) -> Bool {
+  a.size == b.size and every step, deed in a { deed.time == b[step].time }
 }
 
 spec fn lists_chances(chances: [Deed], step: Step, actions: [Action]) -> Bool {

@@ -37,10 +37,20 @@ test "earlier steps give up an action that a later one needs" {
   expect winner("a b c", "a=b b=x c=a", "a0 b0 x0") == "b0 x0 a0"
 }
 
+test "earlier times win a tie, and only then earlier ways" {
+  expect winner("a b", "b=x", "a0 b2 x1") == "a0 x1"
+  expect winner("a b", "b=y b=x", "a0 x1 y1") == "a0 y1"
+  expect winner("a b", "a=x b=a", "a0 x0 b1") == "x0 a0"
+}
+
+test "of two ways to share out an instant's actions, the first step where they differ decides" {
+  expect winner("a b c", "a=x b=y c=a c=b", "a0 b0 x0 y0") == "a0 y0 b0"
+}
+
 test "many steps that share too few actions don't take long" {
   steps = "A B C D E F G H I J K L M N O P Q R S T U"
   actions = "a b c d e f g h i j k l m n o p q r s t".words().list()
   ways = steps.words().list().flat_map(step => actions.map(action => "{step}={action}"))
   rows = actions.map(action => "{action}0").join(" ")
-  expect winner(steps, ways.join(" "), rows).words().count() == 20
+  expect winner(steps, ways.join(" "), rows) == rows
 }
