@@ -20,6 +20,10 @@ pub fn Funnel.new(names: StepNames, limit: TimeLimit) -> Funnel {
   Funnel { steps: names.map(name => Step(name)), limit }
 }
 
+pub fn Funnel.step_named(self, name: Str) -> read Step? {
+  @steps.first_where(step => step.name == name)
+}
+
 // Makes `action` do the step called `name` too, wherever that's listed.
 pub fn Funnel.add_way(edit self, name: Str, action: Str) {
   for edit step in @steps {

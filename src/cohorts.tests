@@ -1,5 +1,5 @@
 import tzdata
-import ./helpers { hour }
+import ./helpers { history, hour, ten_hour_funnel }
 
 fn visit(hours: Int, source: Text? = none) -> Action {
   Action { name: "visit", time: hour(hours), device: "d1", source }
@@ -10,11 +10,11 @@ fn signup(hours: Int, source: Text? = none) -> Action {
 }
 
 fn week(actions: [Action], rules: CohortRules = CohortRules {}) -> Text {
-  "{rules.cohort(actions, Step("visit")).week else return "none"}"
+  "{rules.cohort(actions, ten_hour_funnel("visit")).week else return "none"}"
 }
 
 fn source(actions: [Action], first_step: Str) -> Text? {
-  CohortRules {}.cohort(actions, Step(first_step)).source
+  CohortRules {}.cohort(actions, ten_hour_funnel(first_step)).source
 }
 
 test "the week is the one in which the account is first seen, from Monday to Sunday" {
@@ -32,6 +32,12 @@ test "weeks follow the time zone" {
 test "a named action can stand for signing up" {
   expect week([visit(-5), signup(0)], CohortRules { signup_action: "visit" }) == "2026-02-23"
   expect week([signup(0)], CohortRules { signup_action: "paid" }) == "none"
+}
+
+test "any way of a named step is a signup, but a named way stands alone" {
+  funnel = ten_hour_funnel("a b", "b=x")
+  expect CohortRules { signup_action: "b" }.cohort(history("x0"), funnel).week is not none
+  expect CohortRules { signup_action: "x" }.cohort(history("b0"), funnel).week is none
 }
 
 test "the source is the earliest one, even from before signing up" {

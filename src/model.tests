@@ -202,7 +202,8 @@ data Person { rows: List<Row>, days: List<Int>, has_time: Bool, week: time.Date?
 fn World.person(self, rows: [Row], report_day: Int) -> Person? {
   attempts = @all_attempts(rows)
   days = (try winner(attempts)).days
-  signups = rows.filter(row => if @signup == "" { row.account != "" } else { row.name == @signup })
+  signups =
+    rows.filter(row => if @signup == "" { row.account != "" } else { @ways(@signup).has(row.name) })
   signup = signups.map(row => row.day).min()
   first_start = try attempts.map(attempt => attempt.days[0]).min()
   sourced =

@@ -264,7 +264,7 @@ fn Request.journey(self, actions: [Action], as_of: Moment) -> Journey? {
   }
 
   progress = try @funnel.progress(actions, as_of)
-  cohort = @cohort_rules.cohort(actions, first_step: @funnel.steps[0])
+  cohort = @cohort_rules.cohort(actions, @funnel)
   aftermath = match progress.outcome {
     :dropped => some(detours.aftermath(@funnel, progress.attempt, actions))
     :completed | :still_going => none
