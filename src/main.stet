@@ -25,6 +25,7 @@ data Options {
   file: cli.FileOrDash,
   steps: StepNames,
   within: TimeLimit,  // the time allowed from the first step to the last, such as 7d or 36h
+  other_ways: List<Text>,  // let ACTION do STEP too, as in created_project=used_template
   as_of: Text?,  // report as of this time, instead of the time of the file's latest row
   detours: DetourCount = 5,  // how many detours to list at each step
   signup: Text?,  // the action that dates a signup, instead of the first row with the account's ID
@@ -41,6 +42,7 @@ Options is cli.Cli {
   file as "FILE"
   steps as "STEP"
   within as "--within LIMIT"
+  other_ways as "--or STEP=ACTION"
   as_of as "--as-of TIME"
   signup as "--signup ACTION"
   signed_out as "--signed-out ID"
@@ -66,10 +68,29 @@ fn Options.layout(self) -> Layout {
   Layout { columns, local_zone, signed_out: Set.of(@signed_out.map(id => "{unicode.trim(id)}")) }
 }
 
-fn Options.request(self, local_zone: zone.Zone) -> Request {
+fn Options.funnel(self) -> Funnel {
   if @steps.any(step => step.is_blank()) { fail BadOption { message: "a STEP can't be blank" } }
+  var funnel = Funnel(@steps, @within)
+  for given in @other_ways {
+    (step, some(action)) = given.cut('=') else fail bad_way(given, "must be STEP=ACTION")
+    if action.is_blank() { fail bad_way(given, "has a blank ACTION") }
+    if not @steps.has(step) {
+      fail bad_way(given, "has a STEP that isn't one of the steps")
+    }
+
+    funnel.add_way(step, action)
+  }
+
+  funnel
+}
+
+fn bad_way(given: Str, problem: Str) -> BadOption {
+  BadOption { message: "--or \"{given}\" {problem}" }
+}
+
+fn Options.request(self, local_zone: zone.Zone) -> Request {
   var request = Request {
-    funnel: Funnel(@steps, @within),
+    funnel: @funnel(),
     cohort_rules: CohortRules { signup_action: @signup, local_zone },
   }
 
@@ -88,7 +109,7 @@ fn run(options: Options) -> Output {
   request = options.request(layout.local_zone)
   Contents { actions, swallowing_line } =
     input.parse(io.reader_or_stdin(options.file.path()).read_all(), layout)
-  var wanted: List<Text> = copy options.steps
+  var wanted = request.funnel.steps.flat_map(step => step.ways)
   if options.signup is some(name) { wanted.push(name) }
   var warnings = List<Text>()
   if typos.warning(wanted, actions) is some(warning) { warnings.push(warning) }

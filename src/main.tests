@@ -1,7 +1,7 @@
 // These tests run the real main on a simulated machine.
 import random
 import server/scenarios { CommandResult, run_command, start_command }
-import ./model { Row, World, random_world }
+import ./model { Row, World, random_world, random_world_with_ways }
 
 const events = """
   timestamp,event,user_id,anonymous_id,source
@@ -196,6 +196,7 @@ fn World.command_line(self) -> Text {
   var line = "- {@steps.join(" ")} --within {@limit}d --zone {@zone_name}"
   if @as_of is some(day) { line += " --as-of {@local_time(day)}" }
   if @signup != "" { line += " --signup {@signup}" }
+  for (step, action) in @ors { line += " --or {step}={action}" }
   line
 }
 
@@ -203,7 +204,13 @@ fn World.command_line(self) -> Text {
 test "the command prints the same report from either format, in any order" (seed: u64)
     with scenarios {
   var rng = random.new(seed)
-  var world = World { ..random_world(edit rng), today: 364 }  // The simulated clock is on that day.
+  var world = if each(false, true) {
+    random_world_with_ways(edit rng)
+  } else {
+    random_world(edit rng)
+  }
+
+  world.today = 364       // The simulated clock is on that day.
   for day in [0, 9000] {  // There's always a row to report on, and one from the future.
     world.rows.push(Row { day, name: "b", account: "ann", device: "d1", source: "" })
   }
@@ -711,5 +718,46 @@ test "--device-column mends a visitor who has two kinds of ID" with scenarios {
   with_tool(() => {
     result = run_command("- a --within 1h {column}", input: input)
     expect result.stdout.contains("\n{started} started")
+  })
+}
+
+test "a bad --or is quoted, and there's no report" with scenarios {
+  input = """
+    timestamp,event,user_id,anonymous_id,source
+    2025-03-03T09:00:00Z,signed_up,ann,,
+    2025-03-03T10:00:00Z,used_template,ann,,
+    """
+  unknown = "has a STEP that isn't one of the steps"
+  (given, problem) = each(
+    ("", "must be STEP=ACTION"),
+    ("created_project", "must be STEP=ACTION"),
+    ("created_project=", "has a blank ACTION"),
+    ("created_project= ", "has a blank ACTION"),
+    ("made_project=used_template", unknown),
+    ("Created_project=used_template", unknown),
+    ("created_project =used_template", unknown),
+    ("=used_template", unknown),
+  )
+  with_tool(() => {
+    expect run_command("- signed_up created_project --within 7d --or '{given}'", input: input)
+      == refusal(2, "--or \"{given}\" {problem}")
+  })
+}
+
+test "--or can't add to a way, or to a step whose name holds =" with scenarios {
+  with_tool(() => {
+    result = run_command("events.csv {each("a --or a=b --or b=c", "a=b --or a=b=c")} --within 1h")
+    expect result.exit_code == 2 and result.stderr.contains(`b=c" has a STEP that isn't`)
+  })
+}
+
+test "each way that's not in the file gets the warning, even a step's own" with scenarios {
+  with_tool(() => {
+    result =
+      run_command("events.csv visit joined --within 7d --or joined=signup --or 'joined= signup'")
+    expect result.exit_code == 0 and result.stdout.contains("3 people started: 2 completed")
+    expect result.stderr.starts_with(
+      `funnel: warning: the file has no action called "joined" or " signup".`
+    )
   })
 }
