@@ -50,6 +50,10 @@ pub fn Progress.is_at(self, step: Int, outcome: Outcome) -> Bool {
   @attempt.size - 1 == step and @outcome == outcome
 }
 
+pub fn Progress.took(self, step: Int, way: Int) -> Bool {
+  @attempt.get(step) is some(deed) and deed.way == way
+}
+
 pub spec fn Step.was_done(self, deed: Deed, actions: [Action]) -> Bool {
   deed.way < @ways.size
     and any action in actions { action.name == @ways[deed.way] and action.time == deed.time }

@@ -9,7 +9,7 @@ import ./attempts { Deed, Funnel }
 import ./cohorts { CohortRules }
 import ./detours { Detour }
 import ./helpers { hour }
-import ./report { Breakdown, Report, Request }
+import ./report { Breakdown, Report, Request, WayLine }
 import ./tally { StepCount }
 import ./timing { Timing }
 
@@ -197,11 +197,18 @@ fn winner(attempts: [Route]) -> Route? {
   attempts.min_by(attempt => (-attempt.days.size, attempt.days, attempt.ways))
 }
 
-data Person { rows: List<Row>, days: List<Int>, has_time: Bool, week: time.Date?, source: Text? }
+data Person {
+  rows: List<Row>,
+  days: List<Int>,
+  ways: List<Int>,
+  has_time: Bool,
+  week: time.Date?,
+  source: Text?,
+}
 
 fn World.person(self, rows: [Row], report_day: Int) -> Person? {
   attempts = @all_attempts(rows)
-  days = (try winner(attempts)).days
+  Route { days, ways } = try winner(attempts)
   signups =
     rows.filter(row => if @signup == "" { row.account != "" } else { @ways(@signup).has(row.name) })
   signup = signups.map(row => row.day).min()
@@ -211,6 +218,7 @@ fn World.person(self, rows: [Row], report_day: Int) -> Person? {
   Person {
     rows,
     days,
+    ways,
     has_time: attempts.any(attempt => attempt.days[0] + @limit >= report_day),
     week: signup.map(day => @monday(day)),
     source: sourced.min_by(row => (row.day, row.source))?.source,
@@ -244,6 +252,18 @@ fn model_timing(people: [Person], from: Int, to: Int) -> Timing? {
   low = try waits.filter(wait => waits.count(other => other <= wait) * 2 >= waits.size).min()
   high = try waits.filter(wait => waits.count(other => other >= wait) * 2 >= waits.size).max()
   Timing { median: (low + high) / 2, ninetieth_percentile: slow }
+}
+
+fn World.way_lines(self, people: [Person], step: Int) -> List<WayLine> {
+  lines = List.filled_by(@ways(@steps[step]).size, way => {
+    takers = people.filter(person => person.ways.get(step) == way)
+    WayLine {
+      counts: @counts(takers),
+      timing: if step > 0 { model_timing(takers, step - 1, step) } else { none },
+    }
+  })
+
+  if lines.size > 1 { lines } else { [] }
 }
 
 fn World.check_step(self, real: Report, people: [Person], step: Int) {
@@ -287,6 +307,7 @@ fn World.check(self) {
   expect real.as_of == @moment(day)
   expect real.total_timing == model_timing(people, 0, @steps.size - 1)
   expect real.overall == @counts(people)
+  expect real.by_way == List.filled_by(@steps.size, step => @way_lines(people, step))
   expect real.by_week == @grouped(people, person => person.week)
   expect real.by_source == @grouped(people, person => person.source)
   expect Map.of_pairs(

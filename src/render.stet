@@ -13,6 +13,7 @@ pub fn text(report: Report, local_zone: zone.Zone, max_detours: Int) -> Text {
   sections = [
     summary(report, local_zone),
     steps_table(report),
+    way_tables(report),
     timings_table(report),
     detour_tables(report, max_detours),
     week_table(report),
@@ -51,6 +52,25 @@ fn steps_table(report: Report) -> Text {
   }
 
   aligned(rows, label_columns: 1)
+}
+
+fn way_tables(report: Report) -> Text {
+  steps = report.funnel.steps
+  var tables = List<Text>()
+  for step, lines in report.by_way {
+    if lines.is_empty() { continue }
+    var rows: List<List<Text>> = [
+      ["Way to step {step + 1}"] + completion_headings(step, steps.size) + ["Median"],
+    ]
+    for way, line in lines {
+      median = line.timing.map(timing => wording.rough_duration(timing.median)) else "-"
+      rows.push([steps[step].ways[way]] + completion_cells(line.counts[step..]) + [median])
+    }
+
+    tables.push(aligned(rows, label_columns: 1))
+  }
+
+  tables.join("\n")
 }
 
 fn timings_table(report: Report) -> Text {
@@ -148,19 +168,24 @@ data Group { labels: List<Text>, counts: List<StepCount> }
 
 fn completion_table(headings: [Text], groups: [Group]) -> Text {
   first = groups.first() else return ""
-  step_headings = List.filled_by(first.counts.size, step => "Step {step + 1}")
-  var rows: List<List<Text>> = [headings + step_headings + ["Completed", "Dropped", "Still going"]]
-  for group in groups {
-    totals = tally.totals(group.counts)
-    outcomes: List<Text> = [
-      wording.percent(totals.completed, totals.started),
-      totals.dropped.with_commas(),
-      totals.still_going.with_commas(),
-    ]
-    rows.push(group.labels + group.counts.map(count => count.reached.with_commas()) + outcomes)
-  }
-
+  var rows: List<List<Text>> = [headings + completion_headings(0, first.counts.size)]
+  for group in groups { rows.push(group.labels + completion_cells(group.counts)) }
   aligned(rows, label_columns: headings.size)
+}
+
+fn completion_headings(first_step: Int, step_count: Int) -> List<Text> {
+  List.filled_by(step_count - first_step, column => "Step {first_step + column + 1}")
+    + ["Completed", "Dropped", "Still going"]
+}
+
+fn completion_cells(counts: [StepCount]) -> List<Text> {
+  totals = tally.totals(counts)
+  outcomes: List<Text> = [
+    wording.percent(totals.completed, totals.started),
+    totals.dropped.with_commas(),
+    totals.still_going.with_commas(),
+  ]
+  counts.map(count => count.reached.with_commas()) + outcomes
 }
 
 fn notes(report: Report) -> Text {

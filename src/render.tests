@@ -1,8 +1,8 @@
 import random
 import ./activity { Action }
 import ./helpers { hour, ten_hour_funnel }
-import ./model { random_world }
-import ./report { Request }
+import ./model { random_world, random_world_with_ways }
+import ./report { Request, WayLine }
 
 fn printed(actions: List<Action>) -> Text {
   numbers = report.build(actions, Request { funnel: ten_hour_funnel("a b") }, now: hour(999))
@@ -80,6 +80,17 @@ fn expect_breakdowns(page: Str, numbers: Report) {
     == if weeks.size > 1 and sources.size > 1 { cohorts.sorted() } else { [] }
 }
 
+fn expect_ways(page: Str, numbers: Report) {
+  for step, lines in numbers.by_way {
+    shown = section(page, "Way to step {step + 1} Step {step + 1} ")
+    expect shown == List.filled_by(lines.size, way => {
+      WayLine { counts, timing } = lines[way]
+      median: Text = if timing is some(taken) { wording.rough_duration(taken.median) } else { "-" }
+      "{completion_line(numbers.funnel.steps[step].ways[way], counts[step..])} {median}"
+    })
+  }
+}
+
 fn expect_notes(page: Str, numbers: Report) {
   lines = section(page, "Not counted")
   left_out = [
@@ -95,10 +106,11 @@ fn expect_notes(page: Str, numbers: Report) {
 
 test "every count is printed in its place, and so is all that's left out" (seed: u64) {
   var rng = random.new(seed)
-  world = random_world(edit rng)
+  world = if each(false, true) { random_world_with_ways(edit rng) } else { random_world(edit rng) }
   numbers = world.real_report() catch _ { return }  // model.tests checks when there's no report.
   page = text(numbers, world.local_zone(), max_detours: 5)
   expect_steps(page, numbers)
+  expect_ways(page, numbers)
   expect_breakdowns(page, numbers)
   expect_notes(page, numbers)
 }

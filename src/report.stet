@@ -18,10 +18,14 @@ pub data Request {
 // The counts at each step for the people who share a key, such as a week or a source.
 pub type Breakdown<K> = Map<K, List<StepCount>>
 
+// The people whose attempt did a step in one way, and their time from the step before.
+pub data WayLine { counts: List<StepCount>, timing: Timing? }
+
 pub data Report {
   funnel: Funnel,
   as_of: Moment,
   overall: List<StepCount>,
+  by_way: List<List<WayLine>>,  // Each step has a line for each way, unless it has only one.
   step_timings: List<Timing?>,  // Each is the time from that step to the next.
   total_timing: Timing?,
   exits: List<Exits>,  // There's one for each step but the last.
@@ -230,6 +234,7 @@ fn summarize(
     funnel,
     as_of,
     overall: count_journeys(journeys, funnel, as_of),
+    by_way: List.filled_by(funnel.steps.size, step => way_lines(journeys, funnel, as_of, step)),
     step_timings: List.filled_by(last_step, step => timing.between(started, step, step + 1)),
     total_timing: timing.between(started, 0, last_step),
     exits: List.filled_by(last_step, step => detours.exits_after(step, dropouts)),
@@ -283,6 +288,22 @@ fn count_journeys(journeys: [Journey], funnel: Funnel, as_of: Moment) -> List<St
   claim tally.are_right(result, funnel, histories(journeys), as_of)
 
   tally.count_steps(journeys.map(journey => journey.progress), funnel.steps.size)
+}
+
+fn way_lines(journeys: [Journey], funnel: Funnel, as_of: Moment, step: Size) -> List<WayLine> {
+  way_count = funnel.steps[step].ways.size
+  if way_count == 1 { return [] }
+  List.filled_by(way_count, way => {
+    members = journeys.filter(journey => journey.progress.took(step, way))
+    WayLine {
+      counts: count_journeys(members, funnel, as_of),
+      timing: if step == 0 {
+        none
+      } else {
+        timing.between(members.map(member => member.progress), step - 1, step)
+      },
+    }
+  })
 }
 
 fn break_down<K: Key + Copy>(
