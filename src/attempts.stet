@@ -81,6 +81,38 @@ pub spec fn Funnel.is_valid(self, attempt: [Deed], actions: [Action]) -> Bool {
     }
 }
 
+pub spec fn is_never_later(attempt: [Deed], other: [Deed]) -> Bool {
+  every step, deed in attempt {
+    if step < other.size { deed.time <= other[step].time }
+  }
+}
+
+pub spec fn are_tied(attempt: [Deed], other: [Deed]) -> Bool {
+  attempt.size == other.size and every step, deed in attempt { deed.time == other[step].time }
+}
+
+pub spec fn agree_before(step: Int, attempt: [Deed], other: [Deed]) -> Bool {
+  step <= attempt.size
+    and step <= other.size
+    and every earlier in 0..step { attempt[earlier] == other[earlier] }
+}
+
+// No valid attempt gets further, or gets as far and does any step sooner. If one has all the same
+// times, this has the earlier way at the first step where they differ.
+pub spec fn Funnel.is_winner(self, attempt: [Deed], actions: [Action]) -> Bool {
+  @is_valid(attempt, actions) and every other: List<Deed> {
+    if @is_valid(other, actions) {
+      other.size <= attempt.size
+        and (other.size < attempt.size or is_never_later(attempt, other))
+        and every step, deed in attempt {
+          if are_tied(attempt, other) and agree_before(step, attempt, other) {
+            deed.way <= other[step].way
+          }
+        }
+    }
+  }
+}
+
 // Every time limit that this person ever started had run out by `moment`.
 pub spec fn Funnel.has_run_out(self, actions: [Action], moment: Moment) -> Bool {
   every action in actions {

@@ -291,6 +291,10 @@ fn count_journeys(journeys: [Journey], funnel: Funnel, as_of: Moment) -> List<St
 }
 
 fn way_lines(journeys: [Journey], funnel: Funnel, as_of: Moment, step: Size) -> List<WayLine> {
+  proved require every journey in journeys {
+    journey.progress.describes(funnel, journey.history, as_of)
+  }
+
   way_count = funnel.steps[step].ways.size
   if way_count == 1 { return [] }
   List.filled_by(way_count, way => {
