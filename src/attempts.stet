@@ -51,6 +51,8 @@ pub fn Progress.is_at(self, step: Int, outcome: Outcome) -> Bool {
 }
 
 pub fn Progress.took(self, step: Int, way: Int) -> Bool {
+  claim result == (0 <= step < @attempt.size and @attempt[step].way == way)
+
   @attempt.get(step) is some(deed) and deed.way == way
 }
 
@@ -144,12 +146,7 @@ pub fn Funnel.progress(self, actions: [Action], as_of: Moment) -> Progress? {
   claim (result is not none) == @is_started(actions)
   claim (result is not none) == @reaches(actions, 0)
   claim if result is some(progress) { progress.describes(self, actions, as_of) }
-  claim if result is some(progress) {
-    @is_valid(progress.attempt, actions) and every other: List<Deed> {
-      if @is_valid(other, actions) { other.size <= progress.attempt.size }
-    }
-  }
-
+  claim if result is some(progress) { @is_winner(progress.attempt, actions) }
   claim if result is some(progress) {
     (progress.outcome == :completed) == (progress.attempt.size == @steps.size)
   }

@@ -96,11 +96,55 @@ spec fn Report.breaks_down(self, members: [List<Action>]) -> Bool {
   }
 }
 
+// Each way's line has the right counts for the people whose attempt did `step` that way.
+spec fn are_way_lines(
+  lines: [WayLine],
+  journeys: [Journey],
+  funnel: Funnel,
+  as_of: Moment,
+  step: Int,
+) -> Bool {
+  every way, line in lines {
+    members = journeys.filter(journey => journey.progress.took(step, way))
+    tally.are_right(line.counts, funnel, histories(members), as_of)
+  }
+}
+
+// Each of these people is on the lines of the ways that their winning attempt used, and no others.
+spec fn Report.splits_by_way(self, members: [List<Action>]) -> Bool {
+  any journeys: List<Journey> {
+    identical(histories(journeys), members)
+      and (every journey in journeys {
+        @funnel.is_winner(journey.progress.attempt, journey.history)
+      })
+      and every step, lines in @by_way { are_way_lines(lines, journeys, @funnel, @as_of, step) }
+  }
+}
+
+// A step with several ways has a line for each, and they add up to the table of steps.
+spec fn Report.ways_add_up(self) -> Bool {
+  @by_way.size == @funnel.steps.size
+    and @overall.size == @funnel.steps.size
+    and every step, lines in @by_way {
+      if @funnel.steps[step].ways.size == 1 {
+        lines.size == 0
+      } else {
+        lines.size == @funnel.steps[step].ways.size
+          and reached_on(lines, step) == @overall[step].reached
+      }
+    }
+}
+
+spec fn reached_on(lines: [WayLine], step: Int) -> Int {
+  lines.sum(line => if 0 <= step < line.counts.size { line.counts[step].reached } else { 0 })
+}
+
 // Each of these people counts once: at the steps that they reached, or as never having started.
 spec fn Report.counts(self, everyone: People) -> Bool {
   started = starters(everyone, @funnel)
   tally.are_right(@overall, @funnel, started, @as_of)
     and @breaks_down(started)
+    and @splits_by_way(started)
     and @overall[0].reached == started.size
     and @never_started == everyone.actions.size - started.size
 }
@@ -190,7 +234,10 @@ pub fn build(take actions: List<Action>, request: Request, now: Moment) -> Repor
     result.funnel == request.funnel and result.is_right_for(old actions)
   }
 
-  claim if succeeds { result.narrows() and result.adds_up() }
+  claim if succeeds {
+    result.narrows() and result.adds_up() and result.ways_add_up()
+  }
+
   claim if succeeds { result.merges_no_accounts(old actions) }
   claim if succeeds { result.blames_nobody_early(old actions) }
   claim if succeeds { result.doubts_time_rightly(old actions, request) }
@@ -223,7 +270,7 @@ fn summarize(
   claim result.later_rows == later_rows and result.unassigned_rows == everyone.unassigned_rows
   claim result.before_gap == before_gap and result.doubted_accounts == old doubted_accounts
   claim result.counts(everyone)
-  claim result.narrows() and result.adds_up()
+  claim result.narrows() and result.adds_up() and result.ways_add_up()
 
   funnel = request.funnel
   journeys = request.journeys(everyone, as_of)
@@ -251,6 +298,7 @@ fn summarize(
 
 fn Request.journeys(self, everyone: People, as_of: Moment) -> List<Journey> {
   claim every journey in result { journey.progress.describes(@funnel, journey.history, as_of) }
+  claim every journey in result { @funnel.is_winner(journey.progress.attempt, journey.history) }
   claim identical(histories(result), starters(everyone, @funnel))
   claim result.size == everyone.actions.values().count(history => @funnel.is_started(history))
 
@@ -267,6 +315,8 @@ fn Request.journey(self, actions: [Action], as_of: Moment) -> Journey? {
   claim if result is some(journey) {
     identical(journey.history, actions) and journey.progress.describes(@funnel, actions, as_of)
   }
+
+  claim if result is some(journey) { @funnel.is_winner(journey.progress.attempt, actions) }
 
   progress = try @funnel.progress(actions, as_of)
   cohort = @cohort_rules.cohort(actions, @funnel)
@@ -286,28 +336,48 @@ fn count_journeys(journeys: [Journey], funnel: Funnel, as_of: Moment) -> List<St
 
   claim tally.narrows(result) and result[0].reached == journeys.size
   claim tally.are_right(result, funnel, histories(journeys), as_of)
+  claim every step, count in result {
+    count.reached == journeys.count(journey => journey.progress.attempt.size > step)
+  }
 
   tally.count_steps(journeys.map(journey => journey.progress), funnel.steps.size)
 }
 
 fn way_lines(journeys: [Journey], funnel: Funnel, as_of: Moment, step: Size) -> List<WayLine> {
+  proved require step < funnel.steps.size
   proved require every journey in journeys {
     journey.progress.describes(funnel, journey.history, as_of)
+      and funnel.is_winner(journey.progress.attempt, journey.history)
+  }
+
+  claim are_way_lines(result, journeys, funnel, as_of, step)
+  claim if funnel.steps[step].ways.size == 1 {
+    result.size == 0
+  } else {
+    result.size == funnel.steps[step].ways.size
+      and reached_on(result, step)
+        == journeys.count(journey => journey.progress.attempt.size > step)
   }
 
   way_count = funnel.steps[step].ways.size
   if way_count == 1 { return [] }
-  List.filled_by(way_count, way => {
+  var lines = List<WayLine>()
+  for way in 0..way_count {
+    invariant lines.size == way and are_way_lines(lines, journeys, funnel, as_of, step)
+    invariant reached_on(lines, step) == took_before(journeys, step, way)
+
+    proof one_more_way(journeys, step, way)
     members = journeys.filter(journey => journey.progress.took(step, way))
-    WayLine {
-      counts: count_journeys(members, funnel, as_of),
-      timing: if step == 0 {
-        none
-      } else {
-        timing.between(members.map(member => member.progress), step - 1, step)
-      },
-    }
-  })
+    takers = members.map(member => member.progress)
+    counts = count_journeys(members, funnel, as_of)
+    prove counts[step].reached == members.size
+    lines.push(WayLine {
+      counts,
+      timing: if step == 0 { none } else { timing.between(takers, step - 1, step) },
+    })
+  }
+
+  lines
 }
 
 fn break_down<K: Key + Copy>(
@@ -357,6 +427,17 @@ fn report_time(actions: [Action], requested: Moment?, now: Moment) -> Moment {
   }
 
   actions.map(action => action.time).filter(moment => moment <= now).max() else fail Refusal.no_rows
+}
+
+// This many people did `step` in a way that's listed before `way`.
+spec fn took_before(journeys: [Journey], step: Int, way: Int) -> Int {
+  journeys.count(journey => journey.progress.attempt.get(step) is some(deed) and deed.way < way)
+}
+
+proof fn one_more_way(journeys: [Journey], step: Size, way: Size) {
+  claim took_before(journeys, step, way + 1)
+    == took_before(journeys, step, way)
+      + journeys.filter(journey => journey.progress.took(step, way)).size
 }
 
 proof fn accounts_are_starters(everyone: People, rows: [Action], funnel: Funnel) {
