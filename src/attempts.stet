@@ -24,8 +24,23 @@ pub fn Funnel.step_named(self, name: Str) -> read Step? {
   @steps.first_where(step => step.name == name)
 }
 
+// This has the same steps and limit as `narrower`, and at least the same ways, in any order.
+pub spec fn Funnel.widens(self, narrower: Funnel) -> Bool {
+  @limit == narrower.limit
+    and @steps.size == narrower.steps.size
+    and every at, step in narrower.steps {
+      @steps[at].name == step.name and every way in step.ways { @steps[at].ways.has(way) }
+    }
+}
+
 // Makes `action` do the step called `name` too, wherever that's listed.
 pub fn Funnel.add_way(edit self, name: Str, action: Str) {
+  claim @widens(old self)
+  claim every at, before in old @steps {
+    is_new = before.name == name and not before.ways.has(action)
+    @steps[at].ways == if is_new { before.ways + [action] } else { before.ways }
+  }
+
   for edit step in @steps {
     if step.name == name { step.ways.push_unique(action) }
   }
@@ -161,4 +176,20 @@ pub fn Funnel.progress(self, actions: [Action], as_of: Moment) -> Progress? {
   // Any attempt that's still open could yet be completed, even if it isn't the furthest.
   has_time = actions.any(action => @steps[0].is_done_by(action) and as_of - action.time <= @limit)
   Progress { attempt, outcome: if has_time { :still_going } else { :dropped } }
+}
+
+pub proof fn wider_reaches_as_far(narrower: Funnel, wider: Funnel, actions: [Action], step: Size) {
+  require wider.widens(narrower)
+  claim if narrower.reaches(actions, step) { wider.reaches(actions, step) }
+
+  prove every attempt: List<Deed> {
+    if attempt.size > step and narrower.is_valid(attempt, actions) { wider.reaches(actions, step) }
+  } by {
+    renumbered = range_list(0, attempt.size).map(at => Deed {
+      time: attempt[at].time,
+      way: wider.steps[at].ways.find(narrower.steps[at].ways[attempt[at].way]) else 0,
+    })
+
+    prove wider.is_valid(renumbered, actions)
+  }
 }

@@ -470,3 +470,27 @@ proof fn starters_have_time(everyone: People, rows: [Action], funnel: Funnel, as
     every history in starters(everyone, funnel) { not funnel.has_run_out(history, as_of) }
   }
 }
+
+// Adding ways never lowers the number of people who reach any step.
+pub proof fn more_ways_lose_nobody(before: Report, after: Report, everyone: People) {
+  require before.counts(everyone) and after.counts(everyone) and after.funnel.widens(before.funnel)
+  claim every step, count in before.overall { count.reached <= after.overall[step].reached } by {
+    all = everyone.actions.values()
+    prove every history in all {
+      if before.funnel.reaches(history, step) { after.funnel.reaches(history, step) }
+    } by {
+      attempts.wider_reaches_as_far(before.funnel, after.funnel, history, step)
+    }
+
+    prove every history in all {
+      if before.funnel.is_started(history) { after.funnel.is_started(history) }
+    }
+
+    prove count.reached == all.count(
+      history => before.funnel.is_started(history) and before.funnel.reaches(history, step)
+    )
+    prove after.overall[step].reached == all.count(
+      history => after.funnel.is_started(history) and after.funnel.reaches(history, step)
+    )
+  }
+}
