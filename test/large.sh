@@ -26,6 +26,11 @@ expect_line '240,000 people started: 60,000 completed (25%), 179,999 dropped out
 sed 's/,visit,,/,visit,0,/' many.csv > zero.csv
 "$PROGRAM" zero.csv visit signup project invite --within 1m --signed-out 0 | diff out -
 
+# Everyone who didn't make a project read the docs.
+"$PROGRAM" many.csv visit signup project invite --within 1m --or project=docs > out
+expect_line 'project        120,000  60,000        50%   60,000            0     20s'
+expect_line 'docs           120,000       0         0%  119,999            1     20s'
+
 # One bot starts 100,000 attempts, and only the last can finish.
 awk 'BEGIN {
   for (i = 0; i < 100000; i++) {
@@ -47,3 +52,20 @@ awk 'BEGIN {
 }' > kiosk.csv
 "$PROGRAM" kiosk.csv visit signup --within 1m > out
 expect_line '100,000 people started: 100,000 completed (100%), 0 dropped out, 0 still going'
+
+# A bot starts 10,000 attempts. Each ends at one instant, where 13 steps compete for 12 actions whose
+# rows are repeated 10,000 times.
+awk 'BEGIN {
+  print "time,event,user_id"
+  for (i = 0; i < 10000; i++) {
+    print 1600000000 + i ",start,1"
+    for (way = 1; way <= 12; way++) print "1600010000,way" way ",1"
+  }
+}' > crowded.csv
+set -- start
+for step in $(seq 13); do
+  set -- "$@" "step$step"
+  for way in $(seq 12); do set -- "$@" --or "step$step=way$way"; done
+done
+"$PROGRAM" crowded.csv "$@" --within 1d > out 2> err
+expect_line '13. step12       1    100%      100%        0            1'
