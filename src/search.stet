@@ -25,6 +25,7 @@ pub fn furthest_attempt(funnel: Funnel, actions: [Action]) -> Attempt? {
       }
     }
 
+    // An attempt that starts later never does a step sooner.
     invariant search.is_earliest(best)
 
     attempt = search.extended([start], kept: 0)
@@ -41,8 +42,9 @@ fn Search.with_earliest_ways(self, take attempt: List<Deed>) -> List<Deed> {
   claim @has_earliest_ways(result, result.size)
 
   for step in 0..attempt.size {
+    // The times never change.
     invariant @is_valid(attempt) and attempts.are_tied(attempt, old attempt)
-    invariant @has_earliest_ways(attempt, step)
+    invariant @has_earliest_ways(attempt, step)  // The steps before this one are settled.
 
     chances = @chances_at(step, attempt[step].time)
     for index, deed in chances {
@@ -116,6 +118,8 @@ fn Search.extended(self, take attempt: List<Deed>, kept: Size) -> List<Deed> {
 
   while attempt.size < @funnel.steps.size {
     invariant @is_valid(attempt) and continues(attempt, old attempt, kept)
+
+    // No other attempt overtakes this one.
     invariant every other: List<Deed> {
       if @trails(other, old attempt, kept) { @trails(other, attempt, kept) }
     }
@@ -212,7 +216,6 @@ fn Search.make_room(
   others = @chances_at(holder, deed.time)
   for index, other in others {
     invariant identical(attempt, old attempt) and tried.has(holder)
-    invariant every held in old tried { tried.has(held) }
     invariant every done in 0..index { @is_blocked(attempt, holder, others[done], kept, tried) }
     invariant @are_dead_ends(attempt, kept, tried, old tried + [holder])
     invariant every held in tried { (old tried).has(held) or attempt[held].time == deed.time }

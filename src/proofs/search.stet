@@ -48,7 +48,8 @@ spec fn continues(longer: [Deed], attempt: [Deed], kept: Int) -> Bool {
     and attempts.agree_before(kept, longer, attempt)
 }
 
-// The search stays ahead: once another attempt trails it, that one can never get further.
+// `other` is valid, begins with the same `kept` deeds as `attempt`, and does none of its steps
+// sooner.
 spec fn Search.trails(self, other: [Deed], attempt: [Deed], kept: Int) -> Bool {
   @is_valid(other)
     and attempts.agree_before(kept, attempt, other)
@@ -74,6 +75,7 @@ spec fn Search.is_free(self, attempt: [Deed], step: Int, deed: Deed) -> Bool {
   every held in 0..attempt.size { not @holds(attempt, held, step, deed) }
 }
 
+// The action that `deed` needs is held by a step that must be kept, or has been tried.
 spec fn Search.is_blocked(
   self,
   attempt: [Deed],
