@@ -32,6 +32,28 @@ Here is how that report begins:
 It goes on with the other steps' detours, and then completion by signup week, by source and by both.
 It ends with anything that wasn't counted.
 
+## A step that can be done in several ways
+`--or STEP=ACTION` lets that action do that step too, wherever the step is listed. It can be repeated.
+A step's *ways* are its own action, and then these, in the order given. With
+`--or created_project=used_template`, a table like this follows the table of steps:
+
+    Way to step 2    Step 2  Step 3  Completed  Dropped  Still going  Median
+    created_project       2       1        50%        0            1  1h 30m
+    used_template         2       1        50%        1            0     20m
+
+Each person who reached the step is on the line of the way that their winning attempt used. Completed
+is a share of that line's people, and Median is their time from the step before.
+
+- The option is split at the first `=`, so a step whose name holds one can't use it. Both halves are
+  compared exactly. No `=`, a blank ACTION or a STEP that isn't one of yours is a bad command line.
+- Naming a way twice changes nothing. Ways don't chain: `--or a=b --or b=c` doesn't let c do step a.
+- An action may be a way of several steps, but at one instant it does only one of an attempt's steps.
+  A step that's listed twice needs two different times, whichever ways do it.
+- Of equally far attempts, the earliest wins, by the time of step 1, then of step 2, and so on. If all
+  the times tie, the earlier listed way wins, at the first step where they differ.
+- Any way of step 1 starts an attempt, and counts as having started for a person's source. Any of a
+  step's ways counts for "(STEP, but too late)", and for a `--signup` that names the step.
+
 ## The file
 It's CSV with a header, or JSON with one object per line, and its rows can be in any order. Give `-`
 to read standard input.
@@ -90,7 +112,8 @@ and 3 if the output couldn't be written.
 ## Warnings
 Each is a line on standard error, after the report, and changes neither the report nor the exit code.
 The file can't settle these questions, so each rule is simple, and has a limit.
-- **A step that's nowhere in the file,** or a `--signup` action that isn't, may be mistyped.
+- **A step that's nowhere in the file,** or an `--or` or `--signup` action that isn't, may be mistyped.
+  A step's own action is warned of even if its other ways are there.
 - **One wrong date** after the rest becomes the report's time, and turns those who are still going
   into dropouts. Without `--as-of`, you're warned if at most one person has rows in the 72 hours up
   to the report's time, both ends included, and the file has an older row. The warning gives the
@@ -111,13 +134,18 @@ The file can't settle these questions, so each rule is simple, and has a limit.
   same row brings it back to the header's number of cells.
 
 ## What's proved, and what's tested
-The report's counts are proved against the rows that were read, for any rows, steps and limit. The
-claims are on `build`, in src/report.stet.
+The report's counts are proved against the rows that were read, for any rows, steps, ways and limit.
+The claims are on `build` and `more_ways_lose_nobody`, in src/report.stet.
 - **Whose a row is.** A signed-in row is its own account's, so a shared device never merges two
   accounts. An anonymous row joins its device's only account, or else the next one that's seen there
   if there's no tie. A device with no account is one visitor. Any other row is left out.
 - **How far people got.** Each step counts exactly the people with a valid attempt that reaches it,
-  once each. Valid means steps that they really did, in order and within the limit.
+  once each. Valid means steps that they really did, in any of their ways, in order and within the
+  limit, with no step or action used twice at one instant.
+- **Which way they took.** Each way's line has the exact counts for the people whose winning attempt
+  used it, ties included, so they really did that action at that time. A step's lines add up to the
+  number who reached it.
+- **More ways never lower a step's number,** among the same people. Reading `--or` is only tested.
 - **Who dropped out.** A step's dropouts are exactly the unfinished people whose furthest attempt ends
   there and whose time limits have all run out. The others who end there are still going.
 - **No step has more people than the one before it,** and the difference is exactly those two groups.
@@ -149,8 +177,9 @@ arithmetic, an empty list of steps and a limit of zero are checked at run time w
 proved.
 
 The rest is only tested:
-- **Against a slow, separate model,** on random histories with and without `--as-of`, `--signup` and
-  `--zone`: the times taken, the detours, and each person's week and source, as well as the counts.
+- **Against a slow, separate model,** on random histories with and without `--as-of`, `--signup`,
+  `--zone` and `--or`: the times taken, each way's median, the detours, and each person's week and
+  source, as well as the counts.
 - **On the same kind of histories:** that the order of the rows doesn't change the printed text, that
   repeating rows changes nobody's result, and that the counts of people are printed in the right
   places. The whole command is run on them too, as CSV and as JSON Lines, which tests reading the
