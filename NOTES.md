@@ -1,7 +1,10 @@
 # Notes
 
 ## Open questions
-None.
+- Is it right that an ignored action still does its step? Say that `--ignore 'email_*'` covers the step
+  email_verified. Treating its rows as nameless, as the ticket says, would make dropouts of people who
+  did it, against rule 5, and so change the other detours' counts, against rule 14. So it still does
+  the step, and counts for "(STEP, but too late)". It's only left out where it would be a detour.
 
 ## Rules that must always hold
 1. Each person counts once, however many devices, attempts or repeated rows they have.
@@ -18,6 +21,8 @@ None.
     so the lines add up to the table of steps.
 11. Adding an `--or` never lowers the number of people who reach any step.
 12. Without `--or`, a step's only way is its own action, and no report or warning mentions ways.
+13. An ignored action is never listed as a detour.
+14. Ignoring one action never changes how many dropouts did another detour.
 
 ## Other rules
 - A step at the last instant of the limit counts, and at that instant the person is still going.
@@ -30,9 +35,14 @@ None.
   of step 2, and so on. If all the times tie, the earlier listed way wins, where they first differ.
 - Neither half of an `--or` is trimmed. An ACTION of only spaces is blank, as a STEP is. Of several bad
   ones, only the first is named.
-- Missing actions share one warning, which names them step by step, each step's ways in order.
+- The ACTION of an `--ignore` isn't trimmed either, and is blank if it's only spaces.
+- Missing actions share one warning, which names each once: step by step, each step's ways in order,
+  then `--signup`, then each `--ignore` in the order given. It's about the whole file, so rows after
+  the report's time count, and ignored actions can be among the commonest that it suggests.
+- A row with no action's name isn't an action that `--ignore '*'` covers, so it can't quiet that warning.
 - The tables of ways are printed even if nobody started.
-- A detour has to be strictly later than the last step. Repeating an earlier step is a detour.
+- A detour has to be strictly later than the last step. Repeating an earlier step is a detour, unless
+  that action is ignored.
 - An anonymous visit on a shared device goes to the next account that's seen there. If there's none,
   or two at the same instant, it's left out, and the report says how many rows that cost.
 - If only one account ever used a device, its anonymous visits after the last sign-in join it too.
