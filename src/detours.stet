@@ -1,11 +1,12 @@
 // Finds what dropouts did instead of their next step.
 import ./activity { Action }
 import ./attempts { Attempt, Funnel }
+import ./noise
 
 // What one dropout did after the last step that they reached.
 pub data Aftermath {
   step: Int,
-  detours: Set<Text>,  // These were done before the time limit ran out.
+  detours: Set<Text>,  // These were done before the time limit ran out, and aren't ignored.
   did_next_step_late: Bool,
 }
 
@@ -14,7 +15,12 @@ pub data Detour { name: Text, people: Int }
 // What the people who dropped out after one step did. The commonest detour comes first.
 pub data Exits { detours: List<Detour>, did_nothing: Int, did_next_step_late: Int }
 
-pub fn aftermath(funnel: Funnel, attempt: Attempt, actions: [Action]) -> Aftermath {
+pub fn aftermath(
+  funnel: Funnel,
+  attempt: Attempt,
+  actions: [Action],
+  ignored: [Text],
+) -> Aftermath {
   require attempt.size < funnel.steps.size
 
   step = attempt.size - 1
@@ -28,6 +34,7 @@ pub fn aftermath(funnel: Funnel, attempt: Attempt, actions: [Action]) -> Afterma
     }
   }
 
+  found.detours.retain(name => not noise.is_ignored(name, ignored))
   found
 }
 

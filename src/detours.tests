@@ -1,9 +1,12 @@
 import ./helpers { attempt_at, history, hour, ten_hour_funnel }
 
 // Everyone here did step a at hour 0 and step b at hour 2, and never got to c in time.
-fn exits(people: [Str], step: Int = 1) -> Exits {
+fn exits(people: [Str], step: Int = 1, ignored: [Text] = []) -> Exits {
   funnel = ten_hour_funnel("a b c")
-  exits_after(step, people.map(text => aftermath(funnel, attempt_at([0, 2]), history(text))))
+  exits_after(
+    step,
+    people.map(text => aftermath(funnel, attempt_at([0, 2]), history(text), ignored)),
+  )
 }
 
 fn listed(people: [Str]) -> Text {
@@ -32,5 +35,15 @@ test "a dropout shows up only at their own step" {
 
 test "a row with no action's name isn't a detour" {
   rows = [Action { name: "", time: hour(1) }]
-  expect aftermath(ten_hour_funnel("a b"), attempt_at([0]), rows).detours.is_empty()
+  expect aftermath(ten_hour_funnel("a b"), attempt_at([0]), rows, ignored: []).detours.is_empty()
+}
+
+test "someone whose only detours are ignored did nothing more" {
+  expect exits(["x3 y4", "x3 z4", "y3"], ignored: ["x", "z"])
+    == Exits { detours: [Detour { name: "y", people: 2 }], did_nothing: 1, did_next_step_late: 0 }
+}
+
+test "an ignored step isn't a detour, but can still be too late" {
+  expect exits(["a3 b4 c11"], ignored: ["*"])
+    == Exits { detours: [], did_nothing: 1, did_next_step_late: 1 }
 }

@@ -20,6 +20,7 @@ pub data World {
   rows: List<Row>,
   steps: List<Text>,
   ors: List<(Text, Text)> = [],  // Each is a step, and another action that does it.
+  ignored: List<Text> = [],
   limit: Int,
   today: Int,
   as_of: Int?,
@@ -62,6 +63,20 @@ pub fn random_world_with_ways(edit rng: random.Rng) -> World {
   var world = random_world(edit rng)
   for _ in 0..=rng.below(4) {
     world.ors.push((pick(edit rng, world.steps.join(",")), pick(edit rng, "a,b,c,x")))
+  }
+
+  world
+}
+
+// The patterns may cover steps, ways and the signup action, as well as names that are only detours.
+pub fn noisy_world(edit rng: random.Rng) -> World {
+  var world = random_world_with_ways(edit rng)
+  for edit row in world.rows {
+    if rng.below(3) == 0 { row.name = pick(edit rng, "ax,x,xy,X,x*,x*y") }
+  }
+
+  for _ in 0..=rng.below(3) {
+    world.ignored.push(pick(edit rng, "a,b,c,x,xy,X,x*y,a*,x*,xy*,x**,*x,*,z,z*"))
   }
 
   world
@@ -110,6 +125,7 @@ pub fn World.real_report(self) -> Report {
     funnel: @funnel(),
     as_of: @as_of.map(day => @moment(day)),
     cohort_rules: CohortRules { signup_action: optional(@signup), local_zone: @local_zone() },
+    ignored: @ignored,
   }
 
   report.build(actions, request, now: @moment(@today))
@@ -266,15 +282,26 @@ fn World.way_lines(self, people: [Person], step: Int) -> List<WayLine> {
   if lines.size > 1 { lines } else { [] }
 }
 
+// Lists every ACTION that would cover this name.
+pub fn patterns_for(name: Text) -> List<Text> {
+  List.filled_by(name.size + 1, size => "{name[..size]}*") + [name]
+}
+
+fn World.ignores(self, name: Text) -> Bool {
+  patterns_for(name).any(pattern => @ignored.has(pattern))
+}
+
 fn World.check_step(self, real: Report, people: [Person], step: Int) {
   expect real.step_timings[step] == model_timing(people, step, step + 1)
 
   dropouts = people.filter(person => person.days.size == step + 1 and not person.has_time)
   instead = dropouts.map(person => person.rows.filter(row => {
-    row.name != "" and person.days[step] < row.day <= person.days[0] + @limit
+    row.name != ""
+      and not @ignores(row.name)
+      and person.days[step] < row.day <= person.days[0] + @limit
   }))
 
-  detours = ["a", "b", "c", "d", "x"].map(name => {
+  detours = Set.of(@rows.map(row => row.name)).keys().sorted().map(name => {
     Detour { name, people: instead.count(rows => rows.any(row => row.name == name)) }
   })
 
@@ -332,6 +359,25 @@ test "the report matches the model when steps have several ways" (seed: u64) {
 test "the report matches the model when steps compete for actions" (seed: u64) {
   var rng = random.new(seed)
   crowded_world(edit rng).check()
+}
+
+test "the report matches the model when actions are ignored" (seed: u64) {
+  var rng = random.new(seed)
+  noisy_world(edit rng).check()
+}
+
+test "ignoring one more action only takes away its own lines of detours" (seed: u64) {
+  var rng = random.new(seed)
+  var world = noisy_world(edit rng)
+  with_it = world.real_report() catch _ { return }
+  pattern = world.ignored.remove(rng.below(world.ignored.size))
+  without_it = world.real_report()
+  expect with_it == Report { ..without_it, exits: with_it.exits }
+  for step, exits in without_it.exits {
+    expect with_it.exits[step].detours
+      == exits.detours.filter(detour => not patterns_for(detour.name).has(pattern))
+    expect with_it.exits[step].did_next_step_late == exits.did_next_step_late
+  }
 }
 
 test "the winning attempt has the model's times and ways" (seed: u64) {

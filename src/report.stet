@@ -13,6 +13,7 @@ pub data Request {
   funnel: Funnel,
   as_of: Moment? = none,
   cohort_rules: CohortRules = CohortRules {},
+  ignored: List<Text> = [],  // What these patterns cover isn't a detour, but can still do a step.
 }
 
 // The counts at each step for the people who share a key, such as a week or a source.
@@ -321,7 +322,7 @@ fn Request.journey(self, actions: [Action], as_of: Moment) -> Journey? {
   progress = try @funnel.progress(actions, as_of)
   cohort = @cohort_rules.cohort(actions, @funnel)
   aftermath = match progress.outcome {
-    :dropped => some(detours.aftermath(@funnel, progress.attempt, actions))
+    :dropped => some(detours.aftermath(@funnel, progress.attempt, actions, @ignored))
     :completed | :still_going => none
   }
 
