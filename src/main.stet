@@ -24,10 +24,13 @@ type DetourCount = Int where it >= 1
 data Options {
   file: cli.FileOrDash,
   steps: StepNames,
-  within: TimeLimit,  // the time allowed from the first step to the last, such as 7d or 36h
-  other_ways: List<Text>,  // let ACTION do STEP too, as in created_project=used_template
-  as_of: Text?,  // report as of this time, instead of the time of the file's latest row
+  within: TimeLimit,         // the time allowed from the first step to the last, such as 7d or 36h
+  other_ways: List<Text>,    // let ACTION do STEP too, as in created_project=used_template
+  as_of: Text?,              // report as of this time, instead of the time of the file's latest row
   detours: DetourCount = 5,  // how many detours to list at each step
+  // never list ACTION as a detour. A final * stands for any ending, as in 'email_*',
+  // where the quotes keep a shell from expanding it
+  ignored: List<Text>,
   signup: Text?,  // the action that dates a signup, instead of the first row with the account's ID
   signed_out: List<Text>,  // an account ID, such as 0, that means nobody is signed in
   zone: Text = "UTC",  // the time zone, such as Europe/Paris, for weeks and times with no offset
@@ -44,6 +47,7 @@ Options is cli.Cli {
   within as "--within LIMIT"
   other_ways as "--or STEP=ACTION"
   as_of as "--as-of TIME"
+  ignored as "--ignore ACTION"
   signup as "--signup ACTION"
   signed_out as "--signed-out ID"
   zone as "--zone NAME"
@@ -92,6 +96,11 @@ fn Options.request(self, local_zone: zone.Zone) -> Request {
   var request = Request {
     funnel: @funnel(),
     cohort_rules: CohortRules { signup_action: @signup, local_zone },
+    ignored: @ignored,
+  }
+
+  if @ignored.any(pattern => pattern.is_blank()) {
+    fail BadOption { message: "--ignore can't have a blank ACTION" }
   }
 
   if @as_of is some(text) {
