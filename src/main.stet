@@ -121,7 +121,7 @@ fn run(options: Options) -> Output {
   var wanted = request.funnel.steps.flat_map(step => step.ways)
   if options.signup is some(name) { wanted.push(name) }
   var warnings = List<Text>()
-  if typos.warning(wanted, actions) is some(warning) { warnings.push(warning) }
+  if typos.warning(wanted, request.ignored, actions) is some(warning) { warnings.push(warning) }
   if swallowing_line is some(line) { warnings.push(doubts.quotes_warning(line)) }
   if actions.all(action => action.account is none) { warnings.push(doubts.no_accounts_warning) }
   numbers = report.build(actions, request, Clock.now())

@@ -1,7 +1,7 @@
 // These tests run the real main on a simulated machine.
 import random
 import server/scenarios { CommandResult, run_command, start_command }
-import ./model { Row, World, noisy_world, random_world, random_world_with_ways }
+import ./model { Row, World, noisy_world, patterns_for, random_world, random_world_with_ways }
 
 const events = """
   timestamp,event,user_id,anonymous_id,source
@@ -1356,4 +1356,64 @@ test "--help shows --ignore with the quotes that a * needs" with scenarios {
     expect run_command("--help").stdout.lines().filter(line => line.contains("--ignore")) is [line]
       and line.contains("'email_*'")
   })
+}
+
+test "an --ignore that covers no action gets the warning, and still a report" with scenarios {
+  expected = """
+    Signup funnel as of 2025-03-13 10:00 UTC, with a time limit of 7d
+    5 people started: 1 completed (20%), 3 dropped out, 1 still going
+
+    Step                People  Of all  Of prior  Dropped  Still going
+    1. signed_up             5    100%         -        3            1
+    2. created_project       1     20%       20%        -            -
+
+    Time taken                    Median  90% within
+    signed_up to created_project     30m         30m
+
+    Instead of created_project, after signed_up  People  Of 3 dropped
+    page_viewed                                       3          100%
+    import_failed                                     2           67%
+    read_docs                                         1           33%
+
+    Signup week  Step 1  Step 2  Completed  Dropped  Still going
+    2025-03-03        3       0         0%        3            0
+    2025-03-10        2       1        50%        0            1
+
+    Source     Step 1  Step 2  Completed  Dropped  Still going
+    (unknown)       5       1        20%        3            1
+
+    """
+  arguments = "- signed_up created_project --within 7d --ignore session_started --ignore 'Page_*'"
+  warning = `funnel: warning: the file has no action called "Page_*". Its commonest are`
+    + ` "signed_up", "page_viewed", "session_started", "import_failed", "created_project",`
+    + ` "read_docs"`
+    + "\n"
+  with_tool(() => {
+    expect run_command(arguments, input: noisy_events)
+      == CommandResult { stdout: expected, stderr: warning }
+  })
+}
+
+test "--ignore only adds the ACTIONs that cover nothing to the warnings" (seed: u64)
+    with scenarios {
+  var rng = random.new(seed)
+  var world = World { ..noisy_world(edit rng), today: 364 }
+  world.rows.push(Row { day: 0, name: "", account: "ann", device: "", source: "" })
+  names = world.rows.map(row => row.name).filter(name => name != "")
+  unused = world.ignored.filter(pattern => not names.any(name => patterns_for(name).has(pattern)))
+  with_tool(() => {
+    before = run_command(World { ..world, ignored: [] }.command_line(), input: world.csv_file())
+    after = run_command(world.command_line(), input: world.csv_file())
+    expect missing_names(after) == Set.of(missing_names(before) + unused).keys()
+    expect other_warnings(after) == other_warnings(before)
+  })
+}
+
+fn missing_names(result: CommandResult) -> List<Text> {
+  [warning] = warnings_with("no action called", result) else return []
+  warning.cut_text(". Its commonest").0.split('"').list()[1..].chunks(2).map(pair => "{pair[0]}")
+}
+
+fn other_warnings(result: CommandResult) -> List<Text> {
+  warnings_with("warning", result).filter(line => not line.contains("no action called"))
 }
