@@ -24,6 +24,40 @@ pub spec fn follows(name: Str, attempt: [Deed], funnel: Funnel, actions: [Action
   }
 }
 
+// The person dropped out after `step`, and did `name` in the time that their winning attempt had
+// left. What's ignored plays no part in this.
+pub spec fn was_taken(
+  name: Str,
+  step: Int,
+  funnel: Funnel,
+  actions: [Action],
+  as_of: Moment,
+) -> Bool {
+  step + 1 < funnel.steps.size and funnel.has_run_out(actions, as_of) and any attempt: List<Deed> {
+    funnel.is_winner(attempt, actions)
+      and attempt.size == step + 1
+      and follows(name, attempt, funnel, actions)
+  }
+}
+
+// Winning attempts all have the same times, so any one of them decides the detours.
+pub proof fn winner_decides(attempt: [Deed], funnel: Funnel, actions: [Action], as_of: Moment) {
+  require funnel.is_winner(attempt, actions)
+  claim every step: Int {
+    every name: Text {
+      was_taken(name, step, funnel, actions, as_of)
+        == (attempt.size == step + 1
+          and attempt.size < funnel.steps.size
+          and funnel.has_run_out(actions, as_of)
+          and follows(name, attempt, funnel, actions))
+    }
+  }
+
+  prove every other: List<Deed> {
+    if funnel.is_winner(other, actions) { attempts.are_tied(attempt, other) }
+  }
+}
+
 // Each detour that any of these dropouts took after `step` is listed, with the number who took it.
 pub spec fn Exits.tallies(self, step: Int, dropouts: [Aftermath]) -> Bool {
   (every detour in @detours {

@@ -5,6 +5,7 @@ import ./attempts { Funnel, Progress }
 import ./cohorts { Cohort, CohortRules }
 import ./detours { Aftermath, Exits }
 import ./doubts
+import ./noise
 import ./people { People, PersonId }
 import ./tally { StepCount }
 import ./timing { Timing }
@@ -51,6 +52,21 @@ data Journey {
   progress: Progress,
   cohort: Cohort,
   aftermath: Aftermath?,
+}
+
+spec fn Journey.has_detour(self, step: Int, name: Str) -> Bool {
+  @aftermath is some(found) and found.step == step and found.detours.has(name)
+}
+
+// The journey has just the detours that the person took, less those that are ignored.
+spec fn Journey.has_right_detours(self, request: Request, as_of: Moment) -> Bool {
+  every step: Int {
+    every name: Text {
+      @has_detour(step, name)
+        == (detours.was_taken(name, step, request.funnel, @history, as_of)
+          and not noise.is_ignored(name, request.ignored))
+    }
+  }
 }
 
 spec fn Report.narrows(self) -> Bool {
@@ -164,6 +180,44 @@ spec fn Report.is_right_for(self, actions: [Action]) -> Bool {
     }
 }
 
+// Each detour that these people took is listed with the number who took it, unless it's ignored.
+spec fn are_detours(
+  exits: Exits,
+  step: Int,
+  members: [List<Action>],
+  request: Request,
+  as_of: Moment,
+) -> Bool {
+  (every detour in exits.detours {
+    not noise.is_ignored(detour.name, request.ignored)
+      and detour.people > 0
+      and detour.people == members.count(
+        history => detours.was_taken(detour.name, step, request.funnel, history, as_of)
+      )
+  })
+    and every history in members {
+      every name: Text {
+        if detours.was_taken(name, step, request.funnel, history, as_of)
+            and not noise.is_ignored(name, request.ignored) {
+          any detour in exits.detours { detour.name == name }
+        }
+      }
+    }
+}
+
+spec fn Report.lists_detours(self, everyone: People, request: Request) -> Bool {
+  @exits.size == request.funnel.steps.size - 1 and every step, exits in @exits {
+    are_detours(exits, step, starters(everyone, request.funnel), request, @as_of)
+  }
+}
+
+spec fn Report.has_right_detours(self, actions: [Action], request: Request) -> Bool {
+  any everyone: People {
+    everyone.are_owners_of(actions.filter(action => action.time <= @as_of))
+      and @lists_detours(everyone, request)
+  }
+}
+
 spec fn Report.adds_up(self) -> Bool {
   headcount(@by_week) == @overall[0].reached
     and headcount(@by_source) == @overall[0].reached
@@ -239,6 +293,7 @@ pub fn build(take actions: List<Action>, request: Request, now: Moment) -> Repor
     result.narrows() and result.adds_up() and result.ways_add_up()
   }
 
+  claim if succeeds { result.has_right_detours(old actions, request) }
   claim if succeeds { result.merges_no_accounts(old actions) }
   claim if succeeds { result.blames_nobody_early(old actions) }
   claim if succeeds { result.doubts_time_rightly(old actions, request) }
@@ -271,6 +326,7 @@ fn summarize(
   claim result.later_rows == later_rows and result.unassigned_rows == everyone.unassigned_rows
   claim result.before_gap == before_gap and result.doubted_accounts == old doubted_accounts
   claim result.counts(everyone)
+  claim result.lists_detours(everyone, request)
   claim result.narrows() and result.adds_up() and result.ways_add_up()
 
   funnel = request.funnel
@@ -278,6 +334,13 @@ fn summarize(
   started = journeys.map(journey => journey.progress)
   dropouts = journeys.filter_map(journey => journey.aftermath)
   last_step = funnel.steps.size - 1
+  exits = List.filled_by(last_step, step => detours.exits_after(step, dropouts))
+  prove every step, found in exits {
+    are_detours(found, step, histories(journeys), request, as_of)
+  } by {
+    tallies_are_detours(found, step, journeys, request, as_of)
+  }
+
   Report {
     funnel,
     as_of,
@@ -285,7 +348,7 @@ fn summarize(
     by_way: List.filled_by(funnel.steps.size, step => way_lines(journeys, funnel, as_of, step)),
     step_timings: List.filled_by(last_step, step => timing.between(started, step, step + 1)),
     total_timing: timing.between(started, 0, last_step),
-    exits: List.filled_by(last_step, step => detours.exits_after(step, dropouts)),
+    exits,
     by_week: break_down(journeys, funnel, as_of, cohort => cohort.week),
     by_source: break_down(journeys, funnel, as_of, cohort => cohort.source),
     by_cohort: break_down(journeys, funnel, as_of, cohort => cohort),
@@ -300,6 +363,7 @@ fn summarize(
 fn Request.journeys(self, everyone: People, as_of: Moment) -> List<Journey> {
   claim every journey in result { journey.progress.describes(@funnel, journey.history, as_of) }
   claim every journey in result { @funnel.is_winner(journey.progress.attempt, journey.history) }
+  claim every journey in result { journey.has_right_detours(self, as_of) }
   claim identical(histories(result), starters(everyone, @funnel))
   claim result.size == everyone.actions.values().count(history => @funnel.is_started(history))
 
@@ -318,8 +382,10 @@ fn Request.journey(self, actions: [Action], as_of: Moment) -> Journey? {
   }
 
   claim if result is some(journey) { @funnel.is_winner(journey.progress.attempt, actions) }
+  claim if result is some(journey) { journey.has_right_detours(self, as_of) }
 
   progress = try @funnel.progress(actions, as_of)
+  proof detours.winner_decides(progress.attempt, @funnel, actions, as_of)
   cohort = @cohort_rules.cohort(actions, @funnel)
   aftermath = match progress.outcome {
     :dropped => some(detours.aftermath(@funnel, progress.attempt, actions, @ignored))
@@ -441,6 +507,39 @@ proof fn one_more_way(journeys: [Journey], step: Size, way: Size) {
       + journeys.filter(journey => journey.progress.took(step, way)).size
 }
 
+proof fn counts_agree(journeys: [Journey], step: Int, name: Text) {
+  spec dropouts = journeys.filter_map(journey => journey.aftermath)
+  claim dropouts.count(dropout => dropout.step == step and dropout.detours.has(name))
+    == journeys.count(journey => journey.has_detour(step, name))
+
+  if journeys.size > 0 { counts_agree(journeys[..journeys.size - 1], step, name) }
+}
+
+proof fn tallies_are_detours(
+  exits: Exits,
+  step: Int,
+  journeys: [Journey],
+  request: Request,
+  as_of: Moment,
+) {
+  require every journey in journeys { journey.has_right_detours(request, as_of) }
+  require exits.tallies(step, journeys.filter_map(journey => journey.aftermath))
+  claim are_detours(exits, step, histories(journeys), request, as_of)
+
+  prove every detour in exits.detours {
+    detour.people == journeys.count(journey => journey.has_detour(step, detour.name))
+  } by {
+    counts_agree(journeys, step, detour.name)
+  }
+
+  prove every detour in exits.detours { not noise.is_ignored(detour.name, request.ignored) }
+  prove every detour in exits.detours {
+    detour.people == journeys.count(
+      journey => detours.was_taken(detour.name, step, request.funnel, journey.history, as_of)
+    )
+  }
+}
+
 proof fn accounts_are_starters(everyone: People, rows: [Action], funnel: Funnel) {
   require everyone.are_owners_of(rows)
   claim every accounts: Set<Text> {
@@ -493,5 +592,22 @@ pub proof fn more_ways_lose_nobody(before: Report, after: Report, everyone: Peop
     prove after.overall[step].reached == all.count(
       history => after.funnel.is_started(history) and after.funnel.reaches(history, step)
     )
+  }
+}
+
+// Whatever else two requests ignore, a detour that the second doesn't ignore keeps its number.
+pub proof fn ignoring_changes_no_other_detour(
+  before: Report,
+  after: Report,
+  everyone: People,
+  first: Request,
+  second: Request,
+) {
+  require before.lists_detours(everyone, first) and after.lists_detours(everyone, second)
+  require identical(first.funnel, second.funnel) and before.as_of == after.as_of
+  claim every step, exits in before.exits {
+    every detour in exits.detours {
+      noise.is_ignored(detour.name, second.ignored) or after.exits[step].detours.has(detour)
+    }
   }
 }
