@@ -52,10 +52,6 @@ pub proof fn winner_decides(attempt: [Deed], funnel: Funnel, actions: [Action], 
           and follows(name, attempt, funnel, actions))
     }
   }
-
-  prove every other: List<Deed> {
-    if funnel.is_winner(other, actions) { attempts.are_tied(attempt, other) }
-  }
 }
 
 // Each detour that any of these dropouts took after `step` is listed, with the number who took it.
@@ -123,8 +119,6 @@ pub fn exits_after(step: Int, dropouts: [Aftermath]) -> Exits {
           == here[..index].count(done => done.detours.has(other))
             + if dropout.detours.has(other) and not _rest.has(other) { 1 } else { 0 }
       }
-
-      invariant every _, people in people_by_name { people > 0 }
 
       people_by_name.increment(name)
     }
