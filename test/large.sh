@@ -31,6 +31,12 @@ sed 's/,visit,,/,visit,0,/' many.csv > zero.csv
 expect_line 'project        120,000  60,000        50%   60,000            0     20s'
 expect_line 'docs           120,000       0         0%  119,999            1     20s'
 
+# Ignoring the docs leaves the other detour as it was. An ignored step still counts.
+"$PROGRAM" many.csv visit signup project invite --within 1m --ignore 'doc*' --ignore visit > out
+expect_line '240,000 people started: 60,000 completed (25%), 179,999 dropped out, 1 still going'
+expect_line 'pricing                           119,999                100%'
+if grep -q docs out; then echo 'an ignored action is listed'; exit 1; fi
+
 # One bot starts 100,000 attempts, and only the last can finish.
 awk 'BEGIN {
   for (i = 0; i < 100000; i++) {
