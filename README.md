@@ -54,6 +54,22 @@ is a share of that line's people, and Median is their time from the step before.
 - Any way of step 1 starts an attempt, and counts as having started for a person's source. Any of a
   step's ways counts for "(STEP, but too late)", and for a `--signup` that names the step.
 
+## Ignoring noisy actions
+Things that nearly everyone does can crowd the telling detours out of the list. `--ignore ACTION`
+leaves that action out of the detours, and the next commonest takes its place. It can be repeated.
+
+    tmp/main example/events.csv signed_up created_project --within 7d --ignore read_docs --ignore 'browsed_*'
+
+- ACTION is compared exactly, including case, but a `*` at its end stands for any ending, or none. So
+  `'email_*'` covers email_sent and email_opened, but not email or Email_sent. **Keep the quotes,** or
+  your shell may expand the `*` into names of files. A `*` anywhere else is an ordinary character.
+- A dropout whose only detours are ignored counts under "(nothing more within the limit)".
+- Ignored rows still link devices, give sources, date signups and count for the report's time. They
+  aren't listed under "Not counted".
+- An ignored action that's a step, or a way of one, still does that step, and still counts for
+  "(STEP, but too late)". So `--ignore` changes only the tables of detours.
+- A blank ACTION is a bad command line, and one that covers no action in the file gets a warning.
+
 ## The file
 It's CSV with a header, or JSON with one object per line, and its rows can be in any order. Give `-`
 to read standard input.
@@ -98,8 +114,8 @@ The file is held in memory. Ten million rows (780 MB) took 8 seconds and 3.7 GB.
 - **Dropped** and **Still going** are the people whose last step is on that line. Someone is still
   going while any of their attempts has time left, so a recent week's completion can still rise.
 - **The report's time** is that of the file's latest row. `--as-of 2025-03-15T12:00` sets another.
-- **A detour** is anything that a dropout did between their last step and their time limit. Each
-  person counts once for each detour. `--detours 10` lists more than the usual five.
+- **A detour** is anything that a dropout did between their last step and their time limit, unless
+  it's ignored. Each person counts once for each detour. `--detours 10` lists more than the usual five.
 - **The signup week** starts on Monday, and is the one in which the account first appears.
   `--signup visited` dates it by that action instead.
 - **The source** is the first that's recorded for the person, unless by then they had both signed up
@@ -113,7 +129,8 @@ and 3 if the output couldn't be written.
 Each is a line on standard error, after the report, and changes neither the report nor the exit code.
 The file can't settle these questions, so each rule is simple, and has a limit.
 - **A step that's nowhere in the file,** or an `--or` or `--signup` action that isn't, may be mistyped.
-  A step's own action is warned of even if its other ways are there.
+  A step's own action is warned of even if its other ways are there. An `--ignore` that covers no
+  action in the file is named in the same warning, after the others.
 - **One wrong date** after the rest becomes the report's time, and turns those who are still going
   into dropouts. Without `--as-of`, you're warned if at most one person has rows in the 72 hours up
   to the report's time, both ends included, and the file has an older row. The warning gives the
@@ -135,7 +152,8 @@ The file can't settle these questions, so each rule is simple, and has a limit.
 
 ## What's proved, and what's tested
 The report's counts are proved against the rows that were read, for any rows, steps, ways and limit.
-The claims are on `build` and `more_ways_lose_nobody`, in src/report.stet.
+The claims are on `build`, `more_ways_lose_nobody` and `ignoring_changes_no_other_detour`, in
+src/report.stet, and on `covers` in src/noise.stet.
 - **Whose a row is.** A signed-in row is its own account's, so a shared device never merges two
   accounts. An anonymous row joins its device's only account, or else the next one that's seen there
   if there's no tie. A device with no account is one visitor. Any other row is left out.
@@ -149,6 +167,13 @@ The claims are on `build` and `more_ways_lose_nobody`, in src/report.stet.
 - **Who dropped out.** A step's dropouts are exactly the unfinished people whose furthest attempt ends
   there and whose time limits have all run out. The others who end there are still going.
 - **No step has more people than the one before it,** and the difference is exactly those two groups.
+- **The detours.** A step's detours are exactly the actions that its dropouts did after that step and
+  within their winning attempt's limit, less those that are ignored. Each has the exact number of
+  people, so ignoring one action never changes another's. Ranking them, printing the commonest, and the
+  two lines in brackets are only tested.
+- **What's ignored** is exactly the names that equal an ACTION, or begin with all that's before its
+  final `*`. The other counts in this list hold whatever is ignored. Reading `--ignore`, and its
+  warning, are only tested.
 - **Weeks and sources.** Everyone who started is in one week and one source, and each line has the
   exact counts for its people. Which week and source a person gets is only tested.
 - **What isn't counted.** Each row is one person's, or is in the number of rows that are too late or
@@ -178,12 +203,12 @@ proved.
 
 The rest is only tested:
 - **Against a slow, separate model,** on random histories with and without `--as-of`, `--signup`,
-  `--zone` and `--or`: the times taken, each way's median, the detours, and each person's week and
-  source, as well as the counts.
+  `--zone`, `--or` and `--ignore`: the times taken, each way's median, the tables of detours, and each
+  person's week and source, as well as the counts.
 - **On the same kind of histories:** that the order of the rows doesn't change the printed text, that
-  repeating rows changes nobody's result, and that the counts of people are printed in the right
-  places. The whole command is run on them too, as CSV and as JSON Lines, which tests reading the
-  cells and options and passing them to the proved code.
+  repeating rows changes nobody's result, that `--ignore` changes only the tables of detours, and that
+  the counts of people are printed in the right places. The whole command is run on them too, as CSV
+  and as JSON Lines, which tests reading the cells and options and passing them to the proved code.
 - **On other random input:** that no mix of the usual account columns loses an ID or takes a company
   for a user, that a source never depends on what someone did later, and that a long name only
   lengthens its own lines. Also that `--signed-out` matches emptying the cells, the order of nested and
