@@ -152,6 +152,10 @@ The file can't settle these questions, so each rule is simple, and has a limit.
 
 ## What's proved, and what's tested
 The report's counts are proved against the rows that were read, for any rows, steps, ways and limit.
+Choosing the right columns, reading the cells and options, and printing the counts are only tested.
+So are the percentages, and the totals of Dropped and Still going at the top of the report and in the
+tables by way, week and source. Those are added up from each step's proved counts.
+
 The claims are on `build`, `more_ways_lose_nobody` and `ignoring_changes_no_other_detour`, in
 src/report.stet, and on `covers` in src/noise.stet.
 - **Whose a row is.** A signed-in row is its own account's, so a shared device never merges two
@@ -163,39 +167,41 @@ src/report.stet, and on `covers` in src/noise.stet.
 - **Which way they took.** Each way's line has the exact counts for the people whose winning attempt
   used it, ties included, so they really did that action at that time. A step's lines add up to the
   number who reached it.
-- **More ways never lower a step's number,** among the same people. Reading `--or` is only tested.
+- **More ways never lower a step's number,** among the same people.
 - **Who dropped out.** A step's dropouts are exactly the unfinished people whose furthest attempt ends
   there and whose time limits have all run out. The others who end there are still going.
 - **No step has more people than the one before it,** and the difference is exactly those two groups.
-- **The detours.** A step's detours are exactly the actions that its dropouts did after that step and
-  within their winning attempt's limit, less those that are ignored. Each has the exact number of
-  people, so ignoring one action never changes another's. Ranking them, printing the commonest, and the
-  two lines in brackets are only tested.
-- **What's ignored** is exactly the names that equal an ACTION, or begin with all that's before its
-  final `*`. The other counts in this list hold whatever is ignored. Reading `--ignore`, and its
-  warning, are only tested.
+- **The detours.** A step's detours are exactly the actions that its dropouts did later than that step
+  and within their winning attempt's limit, less those that are ignored. Each has the exact number of
+  people, so ignoring one action never changes another's. Listing the commonest, once each and in
+  order, is only tested. So are "(nothing more within the limit)" and "(STEP, but too late)".
+- **What's ignored** is exactly the action that `--ignore` names. If the name ends in `*`, it's every
+  action that begins with the rest of it. The other counts in this list hold whatever is ignored. The
+  warning about an `--ignore` that covers nothing is only tested.
 - **Weeks and sources.** Everyone who started is in one week and one source, and each line has the
   exact counts for its people. Which week and source a person gets is only tested.
 - **What isn't counted.** Each row is one person's, or is in the number of rows that are too late or
   have no clear owner. Each person is in step 1, or in the number who never did it.
 - **The report's time** is `--as-of`, or else the latest row that isn't in the future. Once the file
   is read, the report is refused only if `--as-of` is in the future, or without it, if no row is left.
-- **When that time is doubted.** It's doubted exactly when there's no `--as-of`, at most one person
-  owns a row in the 72 hours, and there's an older row. The time that's found is the latest such row's.
-- **Which accounts are doubted.** They're exactly the likely placeholders on rows up to the report's
-  time. Which IDs count as likely is only tested, and so is printing these two warnings.
+- **The warning about a wrong date** is due exactly when there's no `--as-of`, at most one person has
+  rows in the 72 hours up to the report's time, and there's an older row. The time that it suggests is
+  the latest older row's.
+- **The warning about an ID that may mean "signed out"** is due for exactly the accounts that are on
+  the list of such IDs, and have a row up to the report's time. The list itself is only tested, and so
+  is printing these two warnings.
 
 Four more things are proved of reading and printing:
-- A file that's accepted gives one row for each CSV record after the header, or for each JSON line
-  that isn't blank. Lines between stray quotes are one record, and the warning about them is only
-  tested, as is finding the separator.
+- A file that's accepted gives as many rows as it has CSV records after the header, or JSON lines that
+  aren't blank. Lines between stray quotes are one record, and the warning about them is only tested,
+  as is finding the separator.
 - No row that's read has an account that's one of the signed-out IDs. That the rest of the report is
   as if those cells were empty is only tested.
 - The report's last section gives the number of rows that are too late, of rows with no clear owner
   and of people who never started, unless that number is zero. Writing a number as text, as in
   "1,200 rows", is only tested.
-- Two sources never get the same label. Control characters in a label are replaced afterwards, so two
-  could still look alike.
+- Two sources never get the same label. But two that differ only in control or invisible characters
+  can still look alike when they're printed.
 
 The proofs cover runs that finish, and don't rule out a panic or running out of memory. Indexes,
 arithmetic, an empty list of steps and a limit of zero are checked at run time where they aren't
