@@ -1,10 +1,7 @@
 # Notes
 
 ## Open questions
-- Is it right that an ignored action still does its step? Say that `--ignore 'email_*'` covers the step
-  email_verified. Treating its rows as nameless, as the ticket says, would make dropouts of people who
-  did it, against rule 5, and so change the other detours' counts, against rule 14. So it still does
-  the step, and counts for "(STEP, but too late)". It's only left out where it would be a detour.
+None.
 
 ## Rules that must always hold
 1. Each person counts once, however many devices, attempts or repeated rows they have.
