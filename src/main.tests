@@ -1417,3 +1417,109 @@ fn missing_names(result: CommandResult) -> List<Text> {
 fn other_warnings(result: CommandResult) -> List<Text> {
   warnings_with("warning", result).filter(line => not line.contains("no action called"))
 }
+
+test "a heading with an underscore before it doesn't beat the usual one" with scenarios {
+  input = """
+    _timestamp,_source,timestamp,event,user_id,source
+    2025-04-01,importer,2025-03-03,a,ann,ads
+    2025-04-01,importer,2025-03-20,b,ann,
+    2025-04-01,importer,2025-03-20,a,bob,
+    """
+  expected = """
+    Signup funnel as of 2025-03-20 00:00 UTC, with a time limit of 1d
+    2 people started: 0 completed (0%), 1 dropped out, 1 still going
+
+    Step  People  Of all  Of prior  Dropped  Still going
+    1. a       2    100%         -        1            1
+    2. b       0      0%        0%        -            -
+
+    Time taken  Median  90% within
+    a to b           -           -
+
+    Instead of b, after a            People  Of 1 dropped
+    (nothing more within the limit)       1          100%
+    (b, but too late)                     1          100%
+
+    Signup week  Step 1  Step 2  Completed  Dropped  Still going
+    2025-03-03        1       0         0%        1            0
+    2025-03-17        1       0         0%        0            1
+
+    Source     Step 1  Step 2  Completed  Dropped  Still going
+    (unknown)       1       0         0%        0            1
+    ads             1       0         0%        1            0
+
+    Signup week  Source     Step 1  Step 2  Completed  Dropped  Still going
+    2025-03-03   ads             1       0         0%        1            0
+    2025-03-17   (unknown)       1       0         0%        0            1
+
+    """
+  with_tool(() => {
+    result = run_command("- a b --within 1d", input: input)
+    expect result.stdout == expected and result.exit_code == 0
+  })
+}
+
+test "a column that's named exactly is the only one that's read" with scenarios {
+  input = """
+    _id,ID,_type,timestamp,type,id,anonymous_id
+    r1,1,doc,2025-03-03T09:00:00Z,a,,d1
+    r2,2,doc,2025-03-03T09:05:00Z,a,ann,d1
+    r3,3,doc,2025-03-03T09:10:00Z,b,ann,
+    """
+  expected = """
+    Signup funnel as of 2025-03-03 09:10 UTC, with a time limit of 1d
+    1 person started: 1 completed (100%), 0 dropped out, 0 still going
+
+    Step  People  Of all  Of prior  Dropped  Still going
+    1. a       1    100%         -        0            0
+    2. b       1    100%      100%        -            -
+
+    Time taken  Median  90% within
+    a to b         10m         10m
+
+    Signup week  Step 1  Step 2  Completed  Dropped  Still going
+    2025-03-03        1       1       100%        0            0
+
+    Source     Step 1  Step 2  Completed  Dropped  Still going
+    (unknown)       1       1       100%        0            0
+
+    """
+  with_tool(() => {
+    result = run_command("- a b --within 1d --account-column id --event-column type", input: input)
+    expect result.stdout == expected and result.exit_code == 0
+  })
+}
+
+test "a row tries the exact spelling, and then the other headings in order" with scenarios {
+  input = """
+    _time,Event,event,User ID,user_id,anonymous_id
+    2025-03-03T09:00:00Z,Clicked,a,,ann,d1
+    2025-03-03T09:10:00Z,b,,bob,,d1
+    2025-03-03T09:20:00Z,Clicked,b,Ann Lee,ann,d1
+    """
+  expected = """
+    Signup funnel as of 2025-03-03 09:20 UTC, with a time limit of 1d
+    1 person started: 1 completed (100%), 0 dropped out, 0 still going
+
+    Step  People  Of all  Of prior  Dropped  Still going
+    1. a       1    100%         -        0            0
+    2. b       1    100%      100%        -            -
+
+    Time taken  Median  90% within
+    a to b         20m         20m
+
+    Signup week  Step 1  Step 2  Completed  Dropped  Still going
+    2025-03-03        1       1       100%        0            0
+
+    Source     Step 1  Step 2  Completed  Dropped  Still going
+    (unknown)       1       1       100%        0            0
+
+    Not counted
+      1 person who never did step 1
+
+    """
+  with_tool(() => {
+    result = run_command("- a b --within 1d", input: input)
+    expect result.stdout == expected and result.exit_code == 0
+  })
+}
