@@ -212,3 +212,97 @@ test "a damaged file doesn't panic" (is_json: Bool, position: u16, new_byte: u8?
   if new_byte is some(byte) { bytes[index] = byte } else { bytes.truncate(index) }
   _ = problem_with(bytes)
 }
+
+data Column { heading: Text, cell: Text }
+
+// Returns a row that has these columns for the field, and the other fields under their usual names.
+fn row_with(field: Field, columns: [Column]) -> List<Column> {
+  others = Field.all.filter(other => other != field).map(other => {
+    Column { heading: other.usual_names.words().list()[0], cell: "1772442000" }
+  })
+
+  others[..2] + columns + others[2..]
+}
+
+fn csv_of(row: [Column]) -> Text {
+  row.map(column => column.heading).join(",") + "\n" + row.map(column => column.cell).join(",")
+}
+
+// Returns none if the file is refused.
+fn actions_in(text: Str, layout: Layout = Layout {}) -> List<Action>? {
+  (parse(text, layout) catch _ { return none }).actions
+}
+
+// Returns what's read from a row in which the field has just this cell, under its usual name.
+fn plain_reading(field: Field, cell: Str) -> List<Action>? {
+  actions_in(csv_of(row_with(field, [
+    Column { heading: field.usual_names.words().list()[0], cell },
+  ])))
+}
+
+// Changes the case of some letters, and puts underscores and spaces between them.
+fn respell(edit rng: random.Rng, name: Str) -> Text {
+  var spelling = ""
+  for letter in name.replace("_", "").chars {
+    if spelling != "" { spelling += ["", "", "", "_", " "][rng.below(5)] }
+    spelling += if rng.below(3) == 0 { "{letter}".upper_ascii() } else { "{letter}" }
+  }
+
+  spelling
+}
+
+// Draws columns whose headings are different spellings of the name, in any order. Each has a cell
+// of its own that would suit any field, or else an empty one.
+fn similar_columns(edit rng: random.Rng, name: Str) -> List<Column> {
+  var headings = List<Text>()
+  for _ in 0..=rng.below(5) {
+    spelling = if rng.below(3) == 0 { "{name}" } else { respell(edit rng, name) }
+    headings.push_unique(["", "", "_", "__"][rng.below(4)] + spelling)
+  }
+
+  List.filled_by(headings.size, at => {
+    Column { heading: headings[at], cell: if rng.below(3) == 0 { "" } else { "177244300{at}" } }
+  })
+}
+
+fn naming(field: Field, name: Str) -> Layout {
+  Layout { columns: Map.of_pairs([(field, "{name}")]) }
+}
+
+test "a column that's named exactly is read, whatever is beside it" (seed: u64) {
+  var rng = random.new(seed)
+  field = each(Field.all)
+  columns = similar_columns(edit rng, "my_id")
+  text = csv_of(row_with(field, columns))
+  for column in columns {
+    expect actions_in(text, naming(field, column.heading)) == plain_reading(field, column.cell)
+  }
+}
+
+// The cell that a row gives for a name that isn't both given in an option and exactly a heading.
+fn expected_cell(columns: [Column], name: Str) -> Text {
+  plain = columns.filter(column => not column.heading.starts_with("_"))
+  tried = (if plain.is_empty() { columns } else { plain }).sorted_by(it => it.heading != name)
+  tried.map(column => column.cell).first_where(cell => cell != "") else ""
+}
+
+test "of similar headings, the exact one is tried first, and an underscore is a last resort" (
+  seed: u64,
+) {
+  var rng = random.new(seed)
+  field = each(Field.all)
+  names = field.usual_names.words().filter(name => name == name.lower_ascii())
+  name = names[rng.below(names.size)]
+  columns = similar_columns(edit rng, name)
+  text = csv_of(row_with(field, columns))
+  expected = plain_reading(field, expected_cell(columns, name))
+  expect actions_in(text) == expected
+  if columns.all(column => column.heading != name) {
+    expect actions_in(text, naming(field, name)) == expected
+  }
+}
+
+test "the order of the usual names counts before their spelling" {
+  text = "time,_timestamp,action,Event,user_id\n2020-03-02,1772442000,click,home,\n"
+  expect actions_in(text) == [Action { time: hour(9), name: "home" }]
+}
