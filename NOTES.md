@@ -20,6 +20,7 @@ None.
 12. Without `--or`, a step's only way is its own action, and no report or warning mentions ways.
 13. An ignored action is never listed as a detour.
 14. Ignoring one action never changes how many dropouts did another detour.
+15. A column that I name exactly is the one that's read, wherever it is in the header.
 
 ## Other rules
 - A step at the last instant of the limit counts, and at that instant the person is still going.
@@ -63,10 +64,13 @@ None.
 - A CSV may use commas, semicolons, tabs or bars, and its headings match whatever their case, spaces
   and underscores. JSON names match exactly.
 - The warning about stray quotes covers the header too. A line break is LF or CR LF, as between rows.
-- A CSV uses one of each field's usual names, even where its cell is empty. If that name heads
-  several columns, as `user_id` and `userId` do, a row uses the first whose value isn't missing. A
-  JSON line uses the first of all the field's usual names whose value isn't missing. That
-  includes `anonymous_id` and `device_id`, even if it counts a visitor twice.
+- A CSV uses one of each field's usual names, even where its cell is empty. A JSON line uses the first
+  of all the field's usual names whose value isn't missing. That includes `anonymous_id` and
+  `device_id`, even if it counts a visitor twice.
+- The order of the usual names counts before their spelling, so a CSV's `_timestamp` beats its `time`.
+  The exact spellings are `user_id` and `anonymous_id`, so `userId` is only one of the others.
+- If the same heading is there twice, a row takes the first of its values that isn't missing, even if
+  an option names it.
 - A signup is the first row that carries the person's account ID, unless `--signup` names an action.
   If that's a step, any of its ways is a signup. If it's only a way of a step, it stands alone.
 - A person's source is the first that's recorded, even after their first visit, unless by then they had

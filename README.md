@@ -86,6 +86,13 @@ to read standard input.
 | `anonymous_id` (optional) | `anonymousId`, `device_id`, `visitor_id` | `--device-column` |
 | `source` (optional) | `utm_source`, `properties.utm_source`, `context.campaign.source` | `--source-column` |
 
+A heading matches a name whatever its case, spaces and underscores. When several match:
+- If you gave the name in an option, and a heading is exactly that, only that heading is read, even
+  where its cell is empty.
+- Otherwise, those that begin with an underscore, such as `_id`, are passed over, unless all do. Of the
+  rest, a row tries the exact spelling, and then the others from left to right. It takes the first
+  value that isn't missing.
+
 In JSON, a dot in a name steps into an object. If that value is absent or missing, the top-level key
 with the whole name is used, as in `"properties.utm_source"`, before the next usual name. A key that's
 only partly flattened, as in `"context": {"campaign.source": …}`, isn't found.

@@ -4,6 +4,7 @@ import json
 import unicode
 import zone
 import ./activity { Action }
+import ./headings { Name }
 import ./timestamps
 
 // A field's column is the first of its usual names that the file has, unless the user names one.
@@ -78,13 +79,13 @@ fn read_csv(text: Str, layout: Layout) -> Contents {
   separator = find_separator(text)
   var rows = csv.reader(text, separator), actions = List<Action>()
   if not rows.next() { fail InputError { message: "the file is empty" } }
-  header = rows.row.map(name => loose_name(name))
-  positions = Field.all.map(field => first_column(header, layout.names_for(field)))
+  header = rows.row.map(heading => Name(heading))
+  positions = Field.all.map(field => layout.columns_for(field, header))
   layout.check_columns(field => not positions[Int(field)].is_empty())
   fallback_positions = if layout.columns.has(:account) {
     []
   } else {
-    first_column(header, [fallback_account])
+    headings.columns(header, Name(fallback_account), is_given: false)
   }
 
   var swallowing_line: Int? = if may_hold_rows(rows.row, separator) { rows.line } else { none }
@@ -127,10 +128,14 @@ fn may_hold_rows(row: [Text], separator: csv.Separator) -> Bool {
   row.any(cell => cell.has('\n') and cell.bytes.count(byte => byte == separator) >= row.size - 1)
 }
 
-// Finds the first of the names that the header has. It may be there in several spellings.
-fn first_column(header: [Text], names: [Text]) -> List<Int> {
-  wanted = names.map(name => loose_name(name)).first_where(name => header.has(name)) else return []
-  List.filled_by(header.size, at => at).filter(at => header[at] == wanted)
+// Finds the first of the field's names that the header has. It may be there in several spellings.
+fn Layout.columns_for(self, field: Field, header: [Name]) -> List<Int> {
+  for name in @names_for(field) {
+    found = headings.columns(header, Name(name), is_given: @columns.has(field))
+    if not found.is_empty() { return found }
+  }
+
+  []
 }
 
 // Picks the first of those cells that has a value, if any has.
@@ -142,9 +147,6 @@ fn Layout.best_cell(self, field: Field, row: [Text], positions: [Int]) -> Str {
 
   ""
 }
-
-// Makes "User ID", "userId" and "user_id" the same.
-fn loose_name(name: Str) -> Text { name.lower_ascii().replace("_", "").replace(" ", "") }
 
 // Lines may differ in their members, so a column is only missing if no line has it.
 fn read_json_lines(text: Str, layout: Layout) -> List<Action> {
