@@ -1523,3 +1523,33 @@ test "a row tries the exact spelling, and then the other headings in order" with
     expect result.stdout == expected and result.exit_code == 0
   })
 }
+
+test "odd spaces and accented capitals don't hide a heading" with scenarios {
+  input = """
+    timestamp,Événement,User\u{a0}ID,anonymous_id\t,source\u{a0}
+    2025-03-03T09:00:00Z,a,,d1,ads
+    2025-03-03T09:05:00Z,b,ann,d1,
+    """
+  expected = """
+    Signup funnel as of 2025-03-03 09:05 UTC, with a time limit of 1d
+    1 person started: 1 completed (100%), 0 dropped out, 0 still going
+
+    Step  People  Of all  Of prior  Dropped  Still going
+    1. a       1    100%         -        0            0
+    2. b       1    100%      100%        -            -
+
+    Time taken  Median  90% within
+    a to b          5m          5m
+
+    Signup week  Step 1  Step 2  Completed  Dropped  Still going
+    2025-03-03        1       1       100%        0            0
+
+    Source  Step 1  Step 2  Completed  Dropped  Still going
+    ads          1       1       100%        0            0
+
+    """
+  with_tool(() => {
+    result = run_command("- a b --within 1d --event-column événement", input: input)
+    expect result.stdout == expected and result.exit_code == 0
+  })
+}
