@@ -306,3 +306,58 @@ test "the order of the usual names counts before their spelling" {
   text = "time,_timestamp,action,Event,user_id\n2020-03-02,1772442000,click,home,\n"
   expect actions_in(text) == [Action { time: hour(9), name: "home" }]
 }
+
+// Every character that Unicode calls white space.
+const white_space = "\t\n\u{b}\u{c}\r \u{85}\u{a0}\u{1680}\u{2000}\u{2001}\u{2002}\u{2003}\u{2004}"
+  + "\u{2005}\u{2006}\u{2007}\u{2008}\u{2009}\u{200a}\u{2028}\u{2029}\u{202f}\u{205f}\u{3000}"
+
+test "any white space, around a heading or inside it, is as good as none" {
+  space = each(white_space.char_list())
+  for field in Field.all {
+    name = field.usual_names.words().list()[0]
+    for at in 0..=name.size {
+      column = Column { heading: "\"{name[..at]}{space}{name[at..]}\"", cell: "1772443000" }
+      expect actions_in(csv_of(row_with(field, [column]))) == plain_reading(field, column.cell)
+    }
+  }
+}
+
+test "white space around headings never changes which of them is read" (seed: u64) {
+  var rng = random.new(seed)
+  field = each(Field.all)
+  name = field.usual_names.words().list()[0]
+  columns = similar_columns(edit rng, name)
+  spaces = white_space.char_list().map(space => "{space}") + [""]
+  padded = columns.map(column => {
+    heading = spaces[rng.below(spaces.size)] + column.heading + spaces[rng.below(spaces.size)]
+    Column { ..column, heading: "\"{heading}\"" }
+  })
+
+  plain_text = csv_of(row_with(field, columns))
+  padded_text = csv_of(row_with(field, padded))
+  expect actions_in(padded_text) == actions_in(plain_text)
+  for at, column in columns {
+    expected = actions_in(plain_text, naming(field, column.heading))
+    expect actions_in(padded_text, naming(field, column.heading)) == expected
+    expect actions_in(padded_text, naming(field, padded[at].heading.trim_chars(`"`))) == expected
+  }
+}
+
+fn is_found(name: Str, heading: Str) -> Bool {
+  actions_in(csv_of(row_with(:source, [Column { heading, cell: "ads" }])), naming(:source, name))
+    == plain_reading(:source, "ads")
+}
+
+test "case is ignored in every alphabet" {
+  for pair in unicode.case_pairs().chunks(2) {
+    letters = pair.map(code => Char.of(u32(code)) else panic("it's a character"))
+    expect is_found("{letters[0]}", heading: "{letters[1]}")
+  }
+
+  expect is_found("straße", heading: "STRASSE") and is_found("πηγής", heading: "ΠΗΓΉΣ")
+}
+
+test "accents matter, but not whether they're typed as characters of their own" {
+  expect not is_found("evenement", heading: "Événement") and not is_found("é", heading: "è")
+  expect is_found("événement", heading: "E\u{301}ve\u{301}nement")
+}
