@@ -61,8 +61,10 @@ None.
   own warning, unless it's only in rows after the report's time.
 - A row with no action's name can link a device, date a signup or give a source, but isn't a detour.
 - The report doesn't list the columns that it used.
-- A CSV may use commas, semicolons, tabs or bars, and its headings match whatever their case, spaces
-  and underscores. JSON names match exactly.
+- A CSV may use commas, semicolons, tabs or bars. JSON names match exactly.
+- A column's name in an option is trimmed, as a heading is.
+- Case in headings is by Unicode's default rules. So ß matches SS, but the Turkish İ doesn't match i,
+  nor ı match I. An accent matches whether or not it's typed as a character of its own.
 - The warning about stray quotes covers the header too. A line break is LF or CR LF, as between rows.
 - A CSV uses one of each field's usual names, even where its cell is empty. A JSON line uses the first
   of all the field's usual names whose value isn't missing. That includes `anonymous_id` and

@@ -86,7 +86,8 @@ to read standard input.
 | `anonymous_id` (optional) | `anonymousId`, `device_id`, `visitor_id` | `--device-column` |
 | `source` (optional) | `utm_source`, `properties.utm_source`, `context.campaign.source` | `--source-column` |
 
-A heading matches a name whatever its case, spaces and underscores. When several match:
+Headings are trimmed, and match a name whatever their case, white space and underscores. Accents
+matter. When several match:
 - If you gave the name in an option, and a heading is exactly that, only that heading is read, even
   where its cell is empty.
 - Otherwise, those that begin with an underscore, such as `_id`, are passed over, unless all do. Of the

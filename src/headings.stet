@@ -1,11 +1,13 @@
 // Decides which of a file's headings a name stands for.
+import unicode
 
 // A heading, or a name to look for among headings.
 pub type Name { pub readonly spelling: Text, loose: Text }
 
 // "User ID", "userId" and "user_id" get the same loose form.
 pub fn Name.new(text: Str) -> Name {
-  Name { spelling: text, loose: text.lower_ascii().replace("_", "").replace(" ", "") }
+  letters = unicode.split_where(text, char => char == '_' or char.is_space()).join("")
+  Name { spelling: unicode.trim(text), loose: unicode.name_key(letters) }
 }
 
 // Databases mark their own columns this way, as with a row's `_id` beside a person's `id`.
