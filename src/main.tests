@@ -1553,3 +1553,68 @@ test "odd spaces and accented capitals don't hide a heading" with scenarios {
     expect result.stdout == expected and result.exit_code == 0
   })
 }
+
+test "JSON keys match in any spelling, line by line" with scenarios {
+  input = """
+    \{"timestamp": "2025-03-03T09:00:00Z", "event": "a", "userId": "ann", "anonymous_id": "d1", "_source": \{"index": "logs"}}
+    \{"timestamp": "2025-03-03T10:00:00Z", "event": "b", "userID": "bob", "anonymous_id": "d1"}
+    \{"timestamp": "2025-03-03T11:00:00Z", "event": "a", "user_id": "cy", "UTM_Source": "ads"}
+    \{"Timestamp": "2025-03-03T11:30:00Z", "eventName": "b", "user_id": "cy"}
+    """
+  expected = """
+    Signup funnel as of 2025-03-03 11:30 UTC, with a time limit of 1d
+    2 people started: 1 completed (50%), 0 dropped out, 1 still going
+
+    Step  People  Of all  Of prior  Dropped  Still going
+    1. a       2    100%         -        0            1
+    2. b       1     50%       50%        -            -
+
+    Time taken  Median  90% within
+    a to b         30m         30m
+
+    Signup week  Step 1  Step 2  Completed  Dropped  Still going
+    2025-03-03        2       1        50%        0            1
+
+    Source     Step 1  Step 2  Completed  Dropped  Still going
+    (unknown)       1       0         0%        0            1
+    ads             1       1       100%        0            0
+
+    Not counted
+      1 person who never did step 1
+
+    """
+  with_tool(() => {
+    result = run_command("- a b --within 1d", input: input)
+    expect result.stdout == expected and result.exit_code == 0
+  })
+}
+
+test "a JSON line with the key that's named exactly reads no other" with scenarios {
+  input = """
+    \{"_id": "r1", "timestamp": "2025-03-03T09:00:00Z", "event": "a", "anonymous_id": "d1"}
+    \{"_id": "r2", "timestamp": "2025-03-03T09:05:00Z", "event": "a", "ID": "r2", "id": null, "anonymous_id": "d1"}
+    \{"_id": "r3", "timestamp": "2025-03-03T09:10:00Z", "event": "b", "Id": "ann", "anonymous_id": "d1"}
+    """
+  expected = """
+    Signup funnel as of 2025-03-03 09:10 UTC, with a time limit of 1d
+    1 person started: 1 completed (100%), 0 dropped out, 0 still going
+
+    Step  People  Of all  Of prior  Dropped  Still going
+    1. a       1    100%         -        0            0
+    2. b       1    100%      100%        -            -
+
+    Time taken  Median  90% within
+    a to b         10m         10m
+
+    Signup week  Step 1  Step 2  Completed  Dropped  Still going
+    2025-03-03        1       1       100%        0            0
+
+    Source     Step 1  Step 2  Completed  Dropped  Still going
+    (unknown)       1       1       100%        0            0
+
+    """
+  with_tool(() => {
+    result = run_command("- a b --within 1d --account-column id", input: input)
+    expect result.stdout == expected and result.exit_code == 0
+  })
+}
