@@ -361,3 +361,72 @@ test "accents matter, but not whether they're typed as characters of their own" 
   expect not is_found("evenement", heading: "Événement") and not is_found("é", heading: "è")
   expect is_found("événement", heading: "E\u{301}ve\u{301}nement")
 }
+
+fn json_of(row: [Column]) -> Text {
+  members = row.map(column => "{json.quote(column.heading)}:{json.quote(column.cell)}")
+  "\{{members.join(",")}}\n"
+}
+
+test "a JSON line picks among its keys as a CSV does, but an underscore has to be named" (
+  seed: u64,
+) {
+  var rng = random.new(seed)
+  field = each(Field.all)
+  name = field.usual_names.words().list()[0]
+  columns = similar_columns(edit rng, name)
+  plain = columns.filter(column => not column.heading.starts_with("_"))
+  padding = ["", " ", "\t", "\u{a0}"][rng.below(4)]
+  line = json_of(row_with(field, columns.map(it => Column { ..it, heading: padding + it.heading })))
+  expect actions_in(line) == actions_in(csv_of(row_with(field, plain)))
+  for given in [name[..], "_{name}", respell(edit rng, name)] + columns.map(it => it.heading[..]) {
+    readable = if columns.any(column => column.heading == given) { columns } else { plain }
+    expect actions_in(line, naming(field, given))
+      == actions_in(csv_of(row_with(field, readable)), naming(field, given))
+  }
+}
+
+test "no value is lost, however each JSON line spells and orders its keys" (seed: u64) {
+  var rng = random.new(seed), text = "", expected = List<Action>()
+  for at in 0..=rng.below(6) {
+    cells = ["{1772442000 + at}", "step{at}", "person{at}", "d1", "source{at}"]
+    var row = Field.all.map(field => {
+      names = field.usual_names.words().filter(name => name != "account_id")
+      Column { heading: respell(edit rng, names[rng.below(names.size)]), cell: cells[Int(field)] }
+    })
+
+    rng.shuffle(edit row)
+    text += json_of(row)
+    expected.push(Action {
+      time: hour(9) + 1s * at,
+      name: cells[1],
+      account: cells[2],
+      device: cells[3],
+      source: cells[4],
+    })
+  }
+
+  expect actions_in(text) == expected
+}
+
+test "an account_id with no user ID is refused in any spelling, and on any line" (seed: u64) {
+  var rng = random.new(seed)
+  user = Column { heading: respell(edit rng, "user_id"), cell: each("ann", "") }
+  company = Column { heading: respell(edit rng, "account_id"), cell: "acme" }
+  user_line = json_of(row_with(:account, [user]))
+  company_line = json_of(row_with(:account, [company]))
+  expect problem_with(user_line + company_line).starts_with("line 2: it has an account_id but no")
+  expect problem_with(company_line + user_line).starts_with("line 1: it has an account_id but no")
+  expect actions_in(company_line) == plain_reading(:account, "acme")
+}
+
+test "stepping into an object needs exact keys, and a flattened key doesn't" {
+  (members, source) = each(
+    (`"Properties":{"utm_source":"ads"}`, none),
+    (`"properties ":{"utm_source":"ads"}`, none),
+    (`"properties":{"UTM_Source":"ads"}`, none),
+    (`"Properties.UTM Source":"ads"`, some("ads")),
+    (`"Properties.UTM Source":"ads","properties":{"utm_source":"blog"}`, some("blog")),
+  )
+  expect actions_in(`{"time":1772442000,"event":"a","user_id":null,` + members + "}")
+    == [Action { time: hour(9), name: "a", source }]
+}
