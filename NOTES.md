@@ -21,6 +21,8 @@ None.
 13. An ignored action is never listed as a detour.
 14. Ignoring one action never changes how many dropouts did another detour.
 15. A column that I name exactly is the one that's read, wherever it is in the header.
+16. Two accounts on one device stay two people, however the case, spaces or inner underscores of their
+    keys differ.
 
 ## Other rules
 - A step at the last instant of the limit counts, and at that instant the person is still going.
@@ -61,7 +63,7 @@ None.
   own warning, unless it's only in rows after the report's time.
 - A row with no action's name can link a device, date a signup or give a source, but isn't a detour.
 - The report doesn't list the columns that it used.
-- A CSV may use commas, semicolons, tabs or bars. JSON names match exactly.
+- A CSV may use commas, semicolons, tabs or bars.
 - A column's name in an option is trimmed, as a heading is.
 - Case in headings is by Unicode's default rules. So ß matches SS, but the Turkish İ doesn't match i,
   nor ı match I. An accent matches whether or not it's typed as a character of its own.
@@ -71,6 +73,8 @@ None.
   `device_id`, even if it counts a visitor twice.
 - The order of the usual names counts before their spelling, so a CSV's `_timestamp` beats its `time`.
   The exact spellings are `user_id` and `anonymous_id`, so `userId` is only one of the others.
+- A JSON key that matches is read like the exact one, so `"Source": {…}` stops the report, unless an
+  earlier choice had a value.
 - If the same heading is there twice, a row takes the first of its values that isn't missing, even if
   an option names it.
 - A signup is the first row that carries the person's account ID, unless `--signup` names an action.

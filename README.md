@@ -94,12 +94,16 @@ matter. When several match:
   rest, a row tries the exact spelling, and then the others from left to right. It takes the first
   value that isn't missing.
 
-In JSON, a dot in a name steps into an object. If that value is absent or missing, the top-level key
-with the whole name is used, as in `"properties.utm_source"`, before the next usual name. A key that's
-only partly flattened, as in `"context": {"campaign.source": …}`, isn't found.
+A JSON line's top-level keys match in the same way, line by line. But a key that begins with an
+underscore is read only if an option names it exactly.
+
+In JSON, a dot in a name steps into an object, which needs exact keys. If that value is absent or
+missing, a top-level key that matches the whole name is used, as in `"properties.utm_source"`, before
+the next usual name. A key that's only partly flattened, as in `"context": {"campaign.source": …}`,
+isn't found.
 
 An `account_id` often names a company. So if a file has user IDs too, and some row has only an
-`account_id`, you're asked to choose with `--account-column`.
+`account_id`, in any spelling, you're asked to choose with `--account-column`.
 
 A CSV with both `anonymous_id` and `device_id` uses only the first, but a JSON line uses whichever it
 has first. So a visitor with an `anonymous_id` on some lines, and only a different `device_id` on

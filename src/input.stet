@@ -11,8 +11,8 @@ import ./timestamps
 pub table Field | usual_names: Str {
   time          | "timestamp time event_time created_at date"
   event         | "event event_name event_type action"
-  account       | "user_id userId account_id"
-  device        | "anonymous_id anonymousId device_id visitor_id"
+  account       | "user_id account_id"
+  device        | "anonymous_id device_id visitor_id"
   source        | "source utm_source properties.utm_source context.campaign.source"
 }
 
@@ -156,11 +156,10 @@ fn read_json_lines(text: Str, layout: Layout) -> List<Action> {
 
   claim if succeeds { layout.has_nobody_signed_out(result) }
 
-  paths = Field.all.map(field => layout.names_for(field).flat_map(name => json_paths(name)))
-  var actions = List<Action>(), seen = Seen {}
+  var actions = List<Action>(), finder = MemberFinder(layout), seen = Seen {}
   for index, line in text.lines() {
     if line.is_blank() { continue }
-    cells = layout.json_cells(line, index + 1, paths, edit seen) catch e {
+    cells = layout.json_cells(line, index + 1, edit finder, edit seen) catch e {
       fail line_error(index + 1, "{e}")
     }
 
@@ -173,13 +172,65 @@ fn read_json_lines(text: Str, layout: Layout) -> List<Action> {
   actions
 }
 
-// The keys that lead to a value, from the outermost.
-type JsonPath = List<Text>
+// One of the names under which a JSON line may have a field.
+data JsonName {
+  field: Field,
+  is_given: Bool,
+  flat: Name,
+  path: List<Text>,  // If the name has a dot, these exact keys are tried before the flat one.
+}
 
-// A dot in a name steps into an object, unless the export flattened it into one key.
-fn json_paths(name: Str) -> List<JsonPath> {
-  nested = name.split('.').map(key => "{key}")
-  if nested.size == 1 { [nested] } else { [nested, [name]] }
+// A place where a JSON line may have a field's value.
+data Place { field: Field, is_fallback: Bool, location: Location }
+type Location = nested(List<Text>) | member(Int)  // A member is counted among those that match.
+
+// Matching keys is slow, and lines mostly repeat them, so this remembers what it has worked out.
+type MemberFinder {
+  names: List<JsonName>,
+  key_ids: Map<Text, Int?> = Map(),  // Each is a position in `keys`, if the key matches any name.
+  keys: List<Name> = [],
+  places: Map<List<Int>, List<Place>> = Map(),  // These are by the IDs of a line's keys.
+}
+
+fn MemberFinder.new(layout: Layout) -> MemberFinder {
+  names = Field.all.flat_map(field => layout.names_for(field).map(name => JsonName {
+    field,
+    is_given: layout.columns.has(field),
+    flat: Name(name),
+    path: if name.has('.') { name.split('.').map(key => "{key}") } else { [] },
+  }))
+
+  MemberFinder { names }
+}
+
+fn MemberFinder.key_id(edit self, key: Str) -> Int? {
+  if @key_ids.get(key) is some(id) { return id }
+  name = Name(key)
+  var id: Int? = none
+  if @names.any(wanted => wanted.flat.matches(name)) {
+    id = @keys.size
+    @keys.push(name)
+  }
+
+  @key_ids[key] = id
+  id
+}
+
+// Lists the places of a line that has these keys, in the order in which they're tried.
+fn places_for(names: [JsonName], keys: [Name]) -> List<Place> {
+  var places = List<Place>()
+  for JsonName { field, is_given, flat, path } in names {
+    is_fallback = field == :account and flat.spelling == fallback_account
+    if not path.is_empty() {
+      places.push(Place { field, is_fallback, location: :nested(path) })
+    }
+
+    for at in headings.members(keys, flat, is_given) {
+      places.push(Place { field, is_fallback, location: :member(at) })
+    }
+  }
+
+  places
 }
 
 // What the JSON lines so far have had. A member counts even if it's null.
@@ -189,32 +240,43 @@ data Seen {
   first_fallback_line: Int? = none,  // This line's account came from `fallback_account`.
 }
 
-// Takes each field from the first of its paths that has a value.
+// Takes each field from the first of its places that has a value.
 fn Layout.json_cells(
   self,
   line: Str,
   line_number: Int,
-  paths: [List<JsonPath>],
+  edit finder: MemberFinder,
   edit seen: Seen,
 ) -> List<Text> {
   document = json.parse(line)
-  _ = document.root().entries()  // This fails unless the line is an object.
-  var cells = List.filled(Field.all.size, Text())
-  for field in Field.all {
-    for path in paths[Int(field)] {
-      var node = document.root()
-      for key in path { node = node.at(key) }
-      if node.value() is :missing { continue }
-      seen.fields.add(field)
-      if field == :account and path != [fallback_account] { seen.has_user_id = true }
-      if node.value() is :null { continue }
-      cells[Int(field)] = if node.value() is :number(digits) { digits } else { node.text() }
-      if not @has_value(field, cells[Int(field)]) { continue }
-      if field == :account and path == [fallback_account] {
-        seen.first_fallback_line = seen.first_fallback_line else line_number
-      }
+  var ids = List<Int>(), values = List<json.Node>()
+  for member in document.root().entries() {  // This fails unless the line is an object.
+    ids.push(finder.key_id(member.name) else continue)
+    values.push(member.value)
+  }
 
-      break
+  places = finder.places.get_or_insert_by(
+    ids,
+    () => places_for(finder.names, ids.map(id => finder.keys[id])),
+  )
+  var cells = List.filled(Field.all.size, Text())
+  for Place { field, is_fallback, location } in places {
+    if not cells[Int(field)].is_empty() { continue }
+    var node = document.root()
+    match location {
+      :nested(path) => for key in path { node = node.at(key) }
+      :member(at) => node = values[at]
+    }
+
+    if node.value() is :missing { continue }
+    seen.fields.add(field)
+    if field == :account and not is_fallback { seen.has_user_id = true }
+    if node.value() is :null { continue }
+    cell: Text = if node.value() is :number(digits) { digits } else { node.text() }
+    if not @has_value(field, cell) { continue }
+    cells[Int(field)] = cell
+    if is_fallback {
+      seen.first_fallback_line = seen.first_fallback_line else line_number
     }
   }
 
