@@ -1618,3 +1618,42 @@ test "a JSON line with the key that's named exactly reads no other" with scenari
     expect result.stdout == expected and result.exit_code == 0
   })
 }
+
+test "phones with tracking turned off aren't one device" with scenarios {
+  input = """
+    timestamp,event,user_id,device_id,source
+    2025-03-03T09:00:00Z,a,,00000000-0000-0000-0000-000000000000,ads
+    2025-03-03T09:01:00Z,a,,00000000-0000-0000-0000-000000000000,blog
+    2025-03-03T10:00:00Z,b,bob,00000000-0000-0000-0000-000000000000,
+    2025-03-03T11:00:00Z,a,cy,00000000-0000-0000-0000-000000000000,mail
+    2025-03-03T11:20:00Z,b,cy,00000000-0000-0000-0000-000000000000,
+    2025-03-03T12:00:00Z,a,,0,mail
+    """
+  expected = """
+    Signup funnel as of 2025-03-03 12:00 UTC, with a time limit of 1d
+    2 people started: 1 completed (50%), 0 dropped out, 1 still going
+
+    Step  People  Of all  Of prior  Dropped  Still going
+    1. a       2    100%         -        0            1
+    2. b       1     50%       50%        -            -
+
+    Time taken  Median  90% within
+    a to b         20m         20m
+
+    Signup week  Step 1  Step 2  Completed  Dropped  Still going
+    2025-03-03        1       1       100%        0            0
+    no signup         1       0         0%        0            1
+
+    Source  Step 1  Step 2  Completed  Dropped  Still going
+    mail         2       1        50%        0            1
+
+    Not counted
+      1 person who never did step 1
+      2 rows with no ID, or from a shared device with no clear owner
+
+    """
+  with_tool(() => {
+    result = run_command("- a b --within 1d", input: input)
+    expect result.stdout == expected and result.exit_code == 0
+  })
+}
