@@ -37,7 +37,7 @@ pub fn parse(bytes: [u8], layout: Layout) -> Contents {
     bytes.utf8() is some(whole) and result.actions.size == row_count(whole.trim_prefix("\u{feff}"))
   }
 
-  claim if succeeds { layout.has_nobody_signed_out(result.actions) }
+  claim if succeeds { layout.has_no_stand_ins(result.actions) }
 
   decoded = bytes.utf8() else fail InputError { message: "the file isn't UTF-8 text" }
   text = decoded.trim_prefix("\u{feff}")
@@ -54,9 +54,11 @@ pub fn parse(bytes: [u8], layout: Layout) -> Contents {
   read_csv(text, layout) catch csv.ParseError(e) { fail line_error(e.line, "{e.kind.message()}") }
 }
 
-spec fn Layout.has_nobody_signed_out(self, actions: [Action]) -> Bool {
+// An ID that strangers share would make them one person.
+spec fn Layout.has_no_stand_ins(self, actions: [Action]) -> Bool {
   every action in actions {
-    if action.account is some(id) { not @signed_out.has(id) }
+    (if action.account is some(id) { not @signed_out.has(id) })
+      and action.device != "00000000-0000-0000-0000-000000000000"
   }
 }
 
@@ -74,7 +76,7 @@ spec fn record_count(text: Str) -> Int {
 
 fn read_csv(text: Str, layout: Layout) -> Contents {
   claim if succeeds { result.actions.size == record_count(text) - 1 }  // The first is the header.
-  claim if succeeds { layout.has_nobody_signed_out(result.actions) }
+  claim if succeeds { layout.has_no_stand_ins(result.actions) }
 
   separator = find_separator(text)
   var rows = csv.reader(text, separator), actions = List<Action>()
@@ -154,7 +156,7 @@ fn read_json_lines(text: Str, layout: Layout) -> List<Action> {
     result.size == text.lines().count(line => not line.is_blank())
   }
 
-  claim if succeeds { layout.has_nobody_signed_out(result) }
+  claim if succeeds { layout.has_no_stand_ins(result) }
 
   var actions = List<Action>(), finder = MemberFinder(layout), seen = Seen {}
   for index, line in text.lines() {

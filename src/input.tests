@@ -430,3 +430,29 @@ test "stepping into an object needs exact keys, and a flattened key doesn't" {
   expect actions_in(`{"time":1772442000,"event":"a","user_id":null,` + members + "}")
     == [Action { time: hour(9), name: "a", source }]
 }
+
+const zeros = "00000000-0000-0000-0000-000000000000"
+
+test "a device ID of zeros is read just as null is, whatever is beside it" (seed: u64) {
+  var rng = random.new(seed)
+  columns = similar_columns(edit rng, "anonymous_id") + similar_columns(edit rng, "device_id")
+  padding = ["", " ", "\t", "\u{a0}"][rng.below(4)]
+  layout = each(Layout {}, naming(:device, "anonymous_id"))
+  rows = ["{padding}{zeros}{padding}", "null"].map(stand_in => {
+    row_with(:device, columns.map(it => if it.cell == "" {
+      Column { ..it, cell: stand_in }
+    } else {
+      it
+    }))
+  })
+
+  expect actions_in(csv_of(rows[0]), layout) == actions_in(csv_of(rows[1]), layout)
+  expect actions_in(json_of(rows[0]), layout) == actions_in(json_of(rows[1]), layout)
+}
+
+test "only that ID is missing, and only as a device" {
+  id = each(zeros, "0", zeros.replace("-", ""), zeros[1..], "{zeros}0", "{zeros[..35]}1")
+  device: Text? = if id == zeros { none } else { id }
+  expect actions_in("time,event,user_id,device_id,source\n1772442000,{id},{id},{id},{id}\n")
+    == [Action { time: hour(9), name: id, account: id, device, source: id }]
+}
