@@ -114,6 +114,11 @@ If signed-out rows have an ID such as `0`, give `--signed-out 0`, once for each 
 that equals it exactly, after trimming, counts as an empty cell. So it matches the JSON number `0`, but
 not `00` or `0.0`, and `guest` doesn't match `Guest`. Devices and sources aren't affected.
 
+Phones with tracking turned off all give the device ID `00000000-0000-0000-0000-000000000000`. As a
+device, exactly that ID, after trimming, is missing, as `null` is. So its rows with no account go under
+"Not counted". Accounts and sources aren't affected. **Any other stand-in, such as `0`, is still a
+device,** and there's no warning: the visitors who share it become one, or join an account seen on it.
+
 Times are ISO 8601, or Unix seconds, milliseconds or microseconds. A row that can't be read stops the
 report and names its line, since it might be the step that keeps someone from being a dropout.
 
@@ -207,8 +212,8 @@ Four more things are proved of reading and printing:
 - A file that's accepted gives as many rows as it has CSV records after the header, or JSON lines that
   aren't blank. Lines between stray quotes are one record, and the warning about them is only tested,
   as is finding the separator.
-- No row that's read has an account that's one of the signed-out IDs. That the rest of the report is
-  as if those cells were empty is only tested.
+- No row that's read has an account that's one of the signed-out IDs, or the device ID of zeros. That
+  the rest of the report is as if those cells were empty is only tested.
 - The report's last section gives the number of rows that are too late, of rows with no clear owner
   and of people who never started, unless that number is zero. Writing a number as text, as in
   "1,200 rows", is only tested.

@@ -293,7 +293,8 @@ fn Layout.value(self, field: Field, cell: Str) -> Str? {
   is_empty = match field {
     :time | :event => value.is_empty()
     :account => is_missing(value) or @signed_out.has(value)
-    :device | :source => is_missing(value)
+    :device => is_missing(value) or value == untracked_device
+    :source => is_missing(value)
   }
 
   if is_empty { none } else { value }
@@ -349,6 +350,9 @@ fn Layout.parse_action(self, cells: [Str], line: Int) -> Action {
 
 // Exports spell a missing value in many ways. Taking one for an ID would merge everyone who has it.
 const missing_values: [Str; 7] = ["", "null", "\\N", "undefined", "none", "nan", "n/a"]
+
+// Every phone that has tracking turned off gives this ID.
+const untracked_device = "00000000-0000-0000-0000-000000000000"
 
 fn is_missing(value: Str) -> Bool {
   missing_values.any(missing => value.equals_no_case_ascii(missing))
