@@ -456,3 +456,12 @@ test "only that ID is missing, and only as a device" {
   expect actions_in("time,event,user_id,device_id,source\n1772442000,{id},{id},{id},{id}\n")
     == [Action { time: hour(9), name: id, account: id, device, source: id }]
 }
+
+test "a file with commas in a heading is read wherever its one short row is" {
+  separator = each(";", "\t", "|")
+  var rows = List.filled(20, "1772442000;a;ann;Paris, France\n")
+  rows.insert(each(0, 10, 20), "1772442000;a;ann;\n")
+  text = "timestamp;event;user_id;Street, city, region, zip, country\n" + rows.join("")
+  expect actions_in(text.replace(";", separator))
+    == List.filled(21, Action { time: hour(9), name: "a", account: "ann" })
+}

@@ -1657,3 +1657,35 @@ test "phones with tracking turned off aren't one device" with scenarios {
     expect result.stdout == expected and result.exit_code == 0
   })
 }
+
+test "commas in a heading and in a cell don't hide a file's semicolons" with scenarios {
+  input = """
+    timestamp;event;user_id;Name, address
+    2025-03-03T09:00:00Z;a;ann;"Lee, Ann
+    1 High St, Leeds
+    Yorkshire, UK"
+    2025-03-03T09:05:00Z;b;ann;
+    """
+  expected = """
+    Signup funnel as of 2025-03-03 09:05 UTC, with a time limit of 1d
+    1 person started: 1 completed (100%), 0 dropped out, 0 still going
+
+    Step  People  Of all  Of prior  Dropped  Still going
+    1. a       1    100%         -        0            0
+    2. b       1    100%      100%        -            -
+
+    Time taken  Median  90% within
+    a to b          5m          5m
+
+    Signup week  Step 1  Step 2  Completed  Dropped  Still going
+    2025-03-03        1       1       100%        0            0
+
+    Source     Step 1  Step 2  Completed  Dropped  Still going
+    (unknown)       1       1       100%        0            0
+
+    """
+  with_tool(() => {
+    result = run_command("- a b --within 1d", input: input)
+    expect result.stdout == expected and result.exit_code == 0
+  })
+}
