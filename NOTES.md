@@ -10,7 +10,7 @@ None.
 4. A device shared by two accounts never merges them into one person.
 5. Each person gets credit for their furthest valid attempt: steps that they really did, in order,
    within the limit, over every choice of ways.
-6. The order of the file's rows doesn't change the report.
+6. The order of the file's rows changes neither the report nor whether the file is accepted.
 7. No row is left out without my being told, but for the limit on stray quotes in README.md.
 8. A warning changes neither the report nor the exit code.
 9. `--signed-out` gives exactly the report that I'd get by emptying those account cells.
@@ -63,7 +63,8 @@ None.
   own warning, unless it's only in rows after the report's time.
 - A row with no action's name can link a device, date a signup or give a source, but isn't a detour.
 - The report doesn't list the columns that it used.
-- A CSV may use commas, semicolons, tabs or bars.
+- If no separator gives a CSV all three required columns, the refusal goes by the first that gives the
+  most of them.
 - A column's name in an option is trimmed, as a heading is.
 - Case in headings is by Unicode's default rules. So ß matches SS, but the Turkish İ doesn't match i,
   nor ı match I. An accent matches whether or not it's typed as a character of its own.

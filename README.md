@@ -86,6 +86,9 @@ to read standard input.
 | `anonymous_id` (optional) | `anonymousId`, `device_id`, `visitor_id` | `--device-column` |
 | `source` (optional) | `utm_source`, `properties.utm_source`, `context.campaign.source` | `--source-column` |
 
+The header alone settles a CSV's separator. It's the first of comma, semicolon, tab and bar that gives
+columns for the time, the event and the account. If none does, the refusal names the missing column.
+
 Headings are trimmed, and match a name whatever their case, white space and underscores. Accents
 matter. When several match:
 - If you gave the name in an option, and a heading is exactly that, only that heading is read, even

@@ -8,12 +8,12 @@ import ./headings { Name }
 import ./timestamps
 
 // A field's column is the first of its usual names that the file has, unless the user names one.
-pub table Field | usual_names: Str {
-  time          | "timestamp time event_time created_at date"
-  event         | "event event_name event_type action"
-  account       | "user_id account_id"
-  device        | "anonymous_id device_id visitor_id"
-  source        | "source utm_source properties.utm_source context.campaign.source"
+pub table Field | is_required: Bool | usual_names: Str {
+  time          | true              | "timestamp time event_time created_at date"
+  event         | true              | "event event_name event_type action"
+  account       | true              | "user_id account_id"
+  device        | false             | "anonymous_id device_id visitor_id"
+  source        | false             | "source utm_source properties.utm_source context.campaign.source"
 }
 
 // This often names a company, so it only stands for a person in a file that has no user ID.
@@ -34,7 +34,8 @@ pub data Contents {
 
 pub fn parse(bytes: [u8], layout: Layout) -> Contents {
   claim if succeeds {
-    bytes.utf8() is some(whole) and result.actions.size == row_count(whole.trim_prefix("\u{feff}"))
+    bytes.utf8() is some(whole)
+      and result.actions.size == layout.row_count(whole.trim_prefix("\u{feff}"))
   }
 
   claim if succeeds { layout.has_no_stand_ins(result.actions) }
@@ -62,23 +63,24 @@ spec fn Layout.has_no_stand_ins(self, actions: [Action]) -> Bool {
   }
 }
 
-spec fn row_count(text: Str) -> Int {
+spec fn Layout.row_count(self, text: Str) -> Int {
   if text.trim_start().starts_with("\{") {
     text.lines().count(line => not line.is_blank())
   } else {
-    record_count(text) - 1
+    @record_count(text) - 1
   }
 }
 
-spec fn record_count(text: Str) -> Int {
-  csv.table_of(csv.without_bom(text, true), find_separator(text)).size
+spec fn Layout.record_count(self, text: Str) -> Int {
+  csv.table_of(csv.without_bom(text, true), @find_separator(text)).size
 }
 
 fn read_csv(text: Str, layout: Layout) -> Contents {
-  claim if succeeds { result.actions.size == record_count(text) - 1 }  // The first is the header.
+  // The first is the header.
+  claim if succeeds { result.actions.size == layout.record_count(text) - 1 }
   claim if succeeds { layout.has_no_stand_ins(result.actions) }
 
-  separator = find_separator(text)
+  separator = layout.find_separator(text)
   var rows = csv.reader(text, separator), actions = List<Action>()
   if not rows.next() { fail InputError { message: "the file is empty" } }
   header = rows.row.map(heading => Name(heading))
@@ -93,7 +95,7 @@ fn read_csv(text: Str, layout: Layout) -> Contents {
   var swallowing_line: Int? = if may_hold_rows(rows.row, separator) { rows.line } else { none }
   while rows.next() {
     invariant 1 + actions.size + csv.table_of(rows.remaining(), rows.separator_byte()).size
-      == record_count(text)
+      == layout.record_count(text)
 
     if rows.row.size != header.size {
       problem = "it has {rows.row.size.with_noun("cell", "cells")}, and the header {header.size}"
@@ -116,12 +118,27 @@ fn read_csv(text: Str, layout: Layout) -> Contents {
   Contents { actions, swallowing_line }
 }
 
-// Quoted cells of several lines can mislead the guess into one that doesn't even split the header.
-fn find_separator(text: Str) -> csv.Separator {
-  guess = csv.guess_separator(text)
-  var rows = csv.reader(text, guess)
-  splits_header = (rows.next() and rows.row.size > 1) catch _ { false }
-  if splits_header { guess } else { csv.guess_separator(text.trim_start().cut('\n').0) }
+const separators: [csv.Separator; 4] = [',', ';', '\t', '|']
+
+// Takes the first separator with which the header has the required columns. If there's none, the
+// one that comes closest lets the refusal name the column that's really missing.
+fn Layout.find_separator(self, text: Str) -> csv.Separator {
+  // The guess stands only if the header is broken with every separator, and words that refusal.
+  var best = csv.guess_separator(text.trim_start().cut('\n').0), most = -1
+  for separator in separators {
+    count = @required_columns_in(text, separator) else continue
+    if count > most { (best, most) = (separator, count) }
+  }
+
+  best
+}
+
+// Returns none if the header isn't valid CSV with that separator.
+fn Layout.required_columns_in(self, text: Str, separator: csv.Separator) -> Int? {
+  var rows = csv.reader(text, separator)
+  _ = rows.next() catch _ { return none }
+  header = rows.row.map(heading => Name(heading))
+  Field.all.count(field => field.is_required and not @columns_for(field, header).is_empty())
 }
 
 // Two stray quotes make one cell of all that's between them. If the row still has as many cells as
@@ -310,12 +327,7 @@ fn Layout.names_for(self, field: Field) -> List<Text> {
 // If the accounts' column were overlooked, everyone who shares a device would be merged.
 fn Layout.check_columns(self, is_present: fn(Field) -> Bool) {
   for field in Field.all {
-    is_required = match field {
-      :time | :event | :account => true
-      :device | :source => false
-    }
-
-    if (is_required or @columns.has(field)) and not is_present(field) {
+    if (field.is_required or @columns.has(field)) and not is_present(field) {
       fail @missing_column(field)
     }
   }
