@@ -199,15 +199,14 @@ data JsonName {
   path: List<Text>,  // If the name has a dot, these exact keys are tried before the flat one.
 }
 
-// A place where a JSON line may have a field's value.
-data Place { field: Field, is_fallback: Bool, location: Location }
-type Location = nested(List<Text>) | member(Int)  // A member is counted among those that match.
+// A place where a JSON line may have a field's value. Its keys lead there, from the outermost.
+data Place { field: Field, is_fallback: Bool, path: List<Text> }
 
 // Matching keys is slow, and lines mostly repeat them, so this remembers what it has worked out.
 type MemberFinder {
   names: List<JsonName>,
   key_ids: Map<Text, Int?> = Map(),  // Each is a position in `keys`, if the key matches any name.
-  keys: List<Name> = [],
+  keys: List<Text> = [],
   places: Map<List<Int>, List<Place>> = Map(),  // These are by the IDs of a line's keys.
 }
 
@@ -228,24 +227,31 @@ fn MemberFinder.key_id(edit self, key: Str) -> Int? {
   var id: Int? = none
   if @names.any(wanted => wanted.flat.matches(name)) {
     id = @keys.size
-    @keys.push(name)
+    @keys.push(key)
   }
 
   @key_ids[key] = id
   id
 }
 
-// Lists the places of a line that has these keys, in the order in which they're tried.
-fn places_for(names: [JsonName], keys: [Name]) -> List<Place> {
+// Lists the places of a line with these members, in the order in which they're tried.
+fn MemberFinder.places_among(edit self, members: json.Members) -> edit List<Place> {
+  var ids = List<Int>()
+  for member in members {
+    if @key_id(member.name) is some(id) { ids.push(id) }
+  }
+
+  @places.get_or_insert_by(ids, () => places_for(@names, ids.map(id => @keys[id])))
+}
+
+fn places_for(names: [JsonName], keys: [Text]) -> List<Place> {
+  header = keys.map(key => Name(key))
   var places = List<Place>()
   for JsonName { field, is_given, flat, path } in names {
     is_fallback = field == :account and flat.spelling == fallback_account
-    if not path.is_empty() {
-      places.push(Place { field, is_fallback, location: :nested(path) })
-    }
-
-    for at in headings.members(keys, flat, is_given) {
-      places.push(Place { field, is_fallback, location: :member(at) })
+    if not path.is_empty() { places.push(Place { field, is_fallback, path }) }
+    for at in headings.members(header, flat, is_given) {
+      places.push(Place { field, is_fallback, path: [keys[at]] })
     }
   }
 
@@ -268,25 +274,12 @@ fn Layout.json_cells(
   edit seen: Seen,
 ) -> List<Text> {
   document = json.parse(line)
-  var ids = List<Int>(), values = List<json.Node>()
-  for member in document.root().entries() {  // This fails unless the line is an object.
-    ids.push(finder.key_id(member.name) else continue)
-    values.push(member.value)
-  }
-
-  places = finder.places.get_or_insert_by(
-    ids,
-    () => places_for(finder.names, ids.map(id => finder.keys[id])),
-  )
+  members = document.root().entries()  // This fails unless the line is an object.
   var cells = List.filled(Field.all.size, Text())
-  for Place { field, is_fallback, location } in places {
+  for Place { field, is_fallback, path } in finder.places_among(members) {
     if not cells[Int(field)].is_empty() { continue }
     var node = document.root()
-    match location {
-      :nested(path) => for key in path { node = node.at(key) }
-      :member(at) => node = values[at]
-    }
-
+    for key in path { node = node.at(key) }
     if node.value() is :missing { continue }
     seen.fields.add(field)
     if field == :account and not is_fallback { seen.has_user_id = true }

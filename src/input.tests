@@ -202,6 +202,12 @@ test "bad JSON Lines are refused, with the line or the missing column" {
   expect problem_with(`{"time":"2026-03-02","what":"a","user_id":1}`).contains("--event-column")
 }
 
+test "a JSON value that can't be read is refused with its key, as the line spells it" {
+  key = each("user_id", "userId", "User ID")
+  expect problem_with(`{"time":1772442000,"event":"a","` + key + `":{"id":1}}`)
+    == "line 1: \"{key}\": must be a string"
+}
+
 expect problem_with("[\n  \{}\n]").starts_with("this is a JSON array")
 
 test "a damaged file doesn't panic" (is_json: Bool, position: u16, new_byte: u8?) {
