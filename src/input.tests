@@ -560,3 +560,30 @@ test "a header with no usual names, or with a broken quote, is refused for that"
   broken = problem_with(`time;event;user_id;"title`.replace(";", separator))
   expect broken.starts_with("line 1: ") and broken.contains("quote")
 }
+
+test "the order of the rows changes neither what's read nor whether it's accepted" (seed: u64) {
+  var rng = random.new(seed), rows = List<List<Column>>()
+  for _ in 0..=rng.below(4) {
+    name = ["user_id", "user_id", "account_id", "email"][rng.below(4)]
+    rows.push(row_with(:account, similar_columns(edit rng, name)))
+  }
+
+  // With commas, some of these rows have the wrong number of cells.
+  separator = each(",", ";", "\t", "|")
+  header = ["time", "event", "user_id", awkward_text(edit rng, ",")].join(separator)
+  var csv_lines = List.filled_by(rng.below(25), person => {
+    extra = ["", ", x", ", x", ", x"][rng.below(4)].repeat(rng.below(3))
+    ["1772442000", "a", "{person}", extra].join(separator)
+  })
+
+  var json_lines = rows.map(row => json_of(row))
+  before = [accounts_in(json_lines.join("")), accounts_in("{header}\n{csv_lines.join("\n")}")]
+  rng.shuffle(edit json_lines)
+  rng.shuffle(edit csv_lines)
+  expect [accounts_in(json_lines.join("")), accounts_in("{header}\n{csv_lines.join("\n")}")]
+    == before
+}
+
+fn accounts_in(text: Str) -> List<Text>? {
+  (try actions_in(text)).filter_map(action => action.account).sorted()
+}

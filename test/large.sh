@@ -26,6 +26,19 @@ expect_line '240,000 people started: 60,000 completed (25%), 179,999 dropped out
 sed 's/,visit,,/,visit,0,/' many.csv > zero.csv
 "$PROGRAM" zero.csv visit signup project invite --within 1m --signed-out 0 | diff out -
 
+# So does one with semicolons, commas in a heading, a similar heading and an odd space.
+sed -e 's/,/;/g' -e 's/$/;Paris, France;0/' -e "1s/Paris.*/Street, city, zip$(printf ';_source\t')/" \
+  many.csv > odd.csv
+"$PROGRAM" odd.csv visit signup project invite --within 1m | diff out -
+
+# So do JSON lines that take turns at three spellings of their keys.
+awk -F, 'NR > 1 {
+  split("event,Event,eventName", event); split("user_id,userID,User Id", user); n = NR % 3 + 1
+  print "{\"_time\":0,\"Time\":" $1 ",\"" event[n] "\":\"" $2 "\",\"" user[n] "\":\"" $3 "\"," \
+    "\"deviceId\":\"" $4 "\",\"UTM_Source\":\"" $5 "\"}"
+}' many.csv > many.jsonl
+"$PROGRAM" many.jsonl visit signup project invite --within 1m | diff out -
+
 # Everyone who didn't make a project read the docs.
 "$PROGRAM" many.csv visit signup project invite --within 1m --or project=docs > out
 expect_line 'project        120,000  60,000        50%   60,000            0     20s'
