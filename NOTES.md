@@ -1,7 +1,11 @@
 # Notes
 
 ## Open questions
-None.
+- Should a CSV's `_timestamp` beat its `time`, or `_source` its `utm_source`? The order of the usual names
+  is to stay as it was, so they do. An option that names the other column mends it.
+- Rules 15 and 16 clash on a JSON line such as `{"user_id": null, "userID": "bob", …}`, with
+  `--account-column user_id`. Only the exact key is read, so the line is anonymous, and may join the
+  account of someone else on Bob's device. Without the option it's Bob's.
 
 ## Rules that must always hold
 1. Each person counts once, however many devices, attempts or repeated rows they have.
@@ -72,8 +76,7 @@ None.
 - A CSV uses one of each field's usual names, even where its cell is empty. A JSON line uses the first
   of all the field's usual names whose value isn't missing. That includes `anonymous_id` and
   `device_id`, even if it counts a visitor twice.
-- The order of the usual names counts before their spelling, so a CSV's `_timestamp` beats its `time`.
-  The exact spellings are `user_id` and `anonymous_id`, so `userId` is only one of the others.
+- The exact spellings are `user_id` and `anonymous_id`, so `userId` is only one of the others.
 - A JSON key that matches is read like the exact one, so `"Source": {…}` stops the report, unless an
   earlier choice had a value.
 - If the same heading is there twice, a row takes the first of its values that isn't missing, even if

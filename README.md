@@ -172,9 +172,10 @@ The file can't settle these questions, so each rule is simple, and has a limit.
 
 ## What's proved, and what's tested
 The report's counts are proved against the rows that were read, for any rows, steps, ways and limit.
-Choosing the right columns, reading the cells and options, and printing the counts are only tested.
-So are the percentages, and the totals of Dropped and Still going at the top of the report and in the
-tables by way, week and source. Those are added up from each step's proved counts.
+Apart from the five things further down, choosing the columns, reading the cells and options, and
+printing the counts are only tested. So are the percentages, and the totals of Dropped and Still going
+at the top of the report and in the tables by way, week and source. Those are added up from each step's
+proved counts.
 
 The claims are on `build`, `more_ways_lose_nobody` and `ignoring_changes_no_other_detour`, in
 src/report.stet, and on `covers` in src/noise.stet.
@@ -211,7 +212,11 @@ src/report.stet, and on `covers` in src/noise.stet.
   the list of such IDs, and have a row up to the report's time. The list itself is only tested, and so
   is printing these two warnings.
 
-Four more things are proved of reading and printing:
+Five more things are proved of reading and printing:
+- Given a header or a JSON line's keys, and a name: if an option gave the name and a heading is exactly
+  that, it's the only one chosen, wherever it is. Otherwise every heading that matches is chosen, except
+  perhaps those that begin with an underscore. These claims are in src/headings.stet. Which spellings
+  match, the order in which they're tried, and reading the chosen cells or members are only tested.
 - A file that's accepted gives as many rows as it has CSV records after the header, or JSON lines that
   aren't blank. Lines between stray quotes are one record, and the warning about them is only tested,
   as is finding the separator.
@@ -239,5 +244,8 @@ The rest is only tested:
   for a user, that a source never depends on what someone did later, and that a long name only
   lengthens its own lines. Also that `--signed-out` matches emptying the cells, the order of nested and
   flat JSON keys, and when the warnings about dates, IDs, accounts and quotes appear.
-- **By examples:** finding columns, the formats of times, error messages, exit codes, percentages, and
+- **On random headings and keys:** which of several similar ones is read, that no spelling of a JSON key
+  loses a value, that a valid CSV is read with any separator, and that the order of the rows doesn't
+  decide whether a file is accepted.
+- **By examples:** the usual names, the formats of times, error messages, exit codes, percentages, and
   how times taken and detours are printed. test/large.sh runs a million rows through the built program.
