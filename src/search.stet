@@ -117,6 +117,7 @@ fn Search.extended(self, take attempt: List<Deed>, kept: Size) -> List<Deed> {
   }
 
   while attempt.size < @funnel.steps.size {
+    // The attempt stays valid as it grows, and keeps its first `kept` deeds.
     invariant @is_valid(attempt) and continues(attempt, old attempt, kept)
 
     // No other attempt overtakes this one.
