@@ -1,12 +1,5 @@
 # Notes
 
-## Open questions
-- Should a CSV's `_timestamp` beat its `time`, or `_source` its `utm_source`? The order of the usual names
-  is to stay as it was, so they do. An option that names the other column mends it.
-- Rules 15 and 16 clash on a JSON line such as `{"user_id": null, "userID": "bob", …}`, with
-  `--account-column user_id`. Only the exact key is read, so the line is anonymous, and may join the
-  account of someone else on Bob's device. Without the option it's Bob's.
-
 ## Rules that must always hold
 1. Each person counts once, however many devices, attempts or repeated rows they have.
 2. No step has more people than the one before it.
@@ -26,7 +19,8 @@
 14. Ignoring one action never changes how many dropouts did another detour.
 15. A column that I name exactly is the one that's read, wherever it is in the header.
 16. Two accounts on one device stay two people, however the case, spaces or inner underscores of their
-    keys differ.
+    keys differ. The exception is a key that I name exactly, which is the only one that's read on a line
+    that has it, even where it's `null`.
 
 ## Other rules
 - A step at the last instant of the limit counts, and at that instant the person is still going.

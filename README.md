@@ -97,6 +97,9 @@ matter. When several match:
   rest, a row tries the exact spelling, and then the others from left to right. It takes the first
   value that isn't missing.
 
+The order of the usual names counts before their spelling. So a CSV's `_timestamp` beats its `time`, and
+`_source` beats `utm_source`. `--time-column time` or `--source-column utm_source` mends that.
+
 A JSON line's top-level keys match in the same way, line by line. But a key that begins with an
 underscore is read only if an option names it exactly.
 
