@@ -21,12 +21,21 @@ const gap_warning = "funnel: warning: at most one person has rows in the 72 hour
   + " report's time, so a wrong date may have turned people into dropouts. The latest older row is"
   + " at 2020-03-09 15:00 UTC. To end there, use --as-of 2020-03-09T15:00:00.000Z\n"
 
-fn with_tool(scene: fn()) {
+pub fn with_tool(scene: fn()) {
   scenarios.run(main, autostart: false, files: [("events.csv", events)], scene)
 }
 
-fn refusal(exit_code: u8, message: Str) -> CommandResult {
+pub fn refusal(exit_code: u8, message: Str) -> CommandResult {
   CommandResult { exit_code, stderr: "funnel: {message}\n" }
+}
+
+const saved_reports = embed "command/reports/"
+
+// A test first states the lines that it's about. It then compares the whole report with one of
+// these, so that nothing else can change unnoticed.
+pub fn saved_report(name: Str) -> Text {
+  (_, bytes) = saved_reports.first_where(file => file.0 == "{name}.txt") else panic("it's saved")
+  bytes.utf8() else panic("it's text")
 }
 
 test "a whole report, from a file or from standard input" with scenarios {
