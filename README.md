@@ -218,7 +218,7 @@ src/report.stet, and on `covers` in src/noise.stet.
 Five more things are proved of reading and printing:
 - Given a header or a JSON line's keys, and a name: if an option gave the name and a heading is exactly
   that, it's the only one chosen, wherever it is. Otherwise every heading that matches is chosen, except
-  perhaps those that begin with an underscore. These claims are in src/headings.stet. Which spellings
+  perhaps those that begin with an underscore. These claims are in src/input/headings.stet. Which spellings
   match, the order in which they're tried, and reading the chosen cells or members are only tested.
 - A file that's accepted gives as many rows as it has CSV records after the header, or JSON lines that
   aren't blank. Lines between stray quotes are one record, and the warning about them is only tested,

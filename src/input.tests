@@ -1,5 +1,8 @@
+import json
 import random
+import unicode
 import ./helpers { hour }
+import ./input/layout { Field, Layout }
 
 fn problem_with(text: [u8], layout: Layout = Layout {}) -> Text {
   _ = parse(text, layout) catch e { return e.message }

@@ -10,7 +10,8 @@ import zone
 import ./attempts { Funnel, StepNames, TimeLimit }
 import ./cohorts { CohortRules }
 import ./doubts
-import ./input { Contents, Field, InputError, Layout }
+import ./input { Contents }
+import ./input/layout { Field, InputError, Layout }
 import ./render
 import ./report { Refusal, Request }
 import ./timestamps

@@ -1,0 +1,71 @@
+// Reads a CSV file that has a header.
+import csv
+import ../activity { Action }
+import ../input { Contents }
+import ./cells
+import ./headings { Name }
+import ./layout { Field, InputError, Layout, fallback_account, line_error, unclear_account }
+import ./separators
+
+pub fn parse(text: Str, layout: Layout) -> Contents {
+  // The first is the header.
+  claim if succeeds { result.actions.size == record_count(layout, text) - 1 }
+  claim if succeeds { cells.has_no_stand_ins(layout, result.actions) }
+
+  separator = separators.find(layout, text)
+  var rows = csv.reader(text, separator), actions = List<Action>()
+  if not rows.next() { fail InputError { message: "the file is empty" } }
+  header = rows.row.map(heading => Name(heading))
+  positions = Field.all.map(field => layout.columns_for(field, header))
+  layout.check_columns(field => not positions[Int(field)].is_empty())
+  fallback_positions = if layout.columns.has(:account) {
+    []
+  } else {
+    headings.columns(header, Name(fallback_account), is_given: false)
+  }
+
+  var swallowing_line: Int? = if may_hold_rows(rows.row, separator) { rows.line } else { none }
+  while rows.next() {
+    invariant 1 + actions.size + csv.table_of(rows.remaining(), rows.separator_byte()).size
+      == record_count(layout, text)
+
+    if rows.row.size != header.size {
+      problem = "it has {rows.row.size.with_noun("cell", "cells")}, and the header {header.size}"
+      fail line_error(rows.line, problem)
+    }
+
+    if swallowing_line is none and may_hold_rows(rows.row, separator) {
+      swallowing_line = rows.line
+    }
+
+    row = Field.all.map(field => best_cell(layout, field, rows.row, positions[Int(field)]))
+    if fallback_positions.any(at => cells.has_value(layout, :account, rows.row[at]))
+        and not cells.has_value(layout, :account, row[Int(Field.account)]) {
+      fail unclear_account(rows.line)
+    }
+
+    actions.push(cells.parse_action(layout, row, rows.line))
+  }
+
+  Contents { actions, swallowing_line }
+}
+
+// Two stray quotes make one cell of all that's between them. If the row still has as many cells as
+// the header, that cell has a line break and a whole row's separators.
+fn may_hold_rows(row: [Text], separator: csv.Separator) -> Bool {
+  row.any(cell => cell.has('\n') and cell.bytes.count(byte => byte == separator) >= row.size - 1)
+}
+
+// Picks the first of those cells that has a value, if any has.
+fn best_cell(layout: Layout, field: Field, row: [Text], positions: [Int]) -> Str {
+  if positions is [only] { return row[only] }
+  for at in positions {
+    if cells.has_value(layout, field, row[at]) { return row[at] }
+  }
+
+  ""
+}
+
+pub spec fn record_count(layout: Layout, text: Str) -> Int {
+  csv.table_of(csv.without_bom(text, true), separators.find(layout, text)).size
+}
