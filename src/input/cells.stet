@@ -2,19 +2,19 @@
 import unicode
 import ../activity { Action }
 import ../timestamps
-import ./layout { Field, Layout, line_error }
+import ./layout { ByField, Field, Layout, line_error }
 
-// There's a cell for each Field, which is empty if the file has no value for it.
-pub fn parse_action(layout: Layout, cells: [Str], line: Int) -> Action {
-  time_text = unicode.trim(cells[Int(Field.time)])
+// A field's cell is empty if the file has no value for it.
+pub fn parse_action(layout: Layout, row: ByField<Str>, line: Int) -> Action {
+  time_text = unicode.trim(row.time)
   time = timestamps.parse(time_text, layout.local_zone)
     else fail line_error(line, "\"{time_text}\" isn't a time such as 2026-03-02T09:30:00Z")
   Action {
     time,
-    name: unicode.trim(cells[Int(Field.event)]),
-    account: value(layout, :account, cells[Int(Field.account)]),
-    device: value(layout, :device, cells[Int(Field.device)]),
-    source: value(layout, :source, cells[Int(Field.source)]),
+    name: unicode.trim(row.event),
+    account: value(layout, :account, row.account),
+    device: value(layout, :device, row.device),
+    source: value(layout, :source, row.source),
   }
 }
 

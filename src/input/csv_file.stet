@@ -4,7 +4,9 @@ import ../activity { Action }
 import ../input { Contents }
 import ./cells
 import ./headings { Name }
-import ./layout { Field, InputError, Layout, fallback_account, line_error, unclear_account }
+import ./layout {
+  Field, InputError, Layout, by_field, fallback_account, line_error, unclear_account,
+}
 import ./separators
 
 pub fn parse(text: Str, layout: Layout) -> Contents {
@@ -16,8 +18,8 @@ pub fn parse(text: Str, layout: Layout) -> Contents {
   var rows = csv.reader(text, separator), actions = List<Action>()
   if not rows.next() { fail InputError { message: "the file is empty" } }
   header = rows.row.map(heading => Name(heading))
-  positions = Field.all.map(field => layout.columns_for(field, header))
-  layout.check_columns(field => not positions[Int(field)].is_empty())
+  positions = by_field(field => layout.columns_for(field, header))
+  layout.check_columns(field => not positions.at(field).is_empty())
   fallback_positions = if layout.columns.has(:account) {
     []
   } else {
@@ -38,9 +40,9 @@ pub fn parse(text: Str, layout: Layout) -> Contents {
       swallowing_line = rows.line
     }
 
-    row = Field.all.map(field => best_cell(layout, field, rows.row, positions[Int(field)]))
+    row = by_field(field => best_cell(layout, field, rows.row, positions.at(field)))
     if fallback_positions.any(at => cells.has_value(layout, :account, rows.row[at]))
-        and not cells.has_value(layout, :account, row[Int(Field.account)]) {
+        and not cells.has_value(layout, :account, row.account) {
       fail unclear_account(rows.line)
     }
 

@@ -3,7 +3,7 @@ import json
 import ../activity { Action }
 import ./cells
 import ./json_keys { MemberFinder, Place }
-import ./layout { Field, Layout, line_error, unclear_account }
+import ./layout { ByField, Field, Layout, by_field, line_error, unclear_account }
 
 // Lines may differ in their members, so a column is only missing if no line has it.
 pub fn parse(text: Str, layout: Layout) -> List<Action> {
@@ -21,7 +21,7 @@ pub fn parse(text: Str, layout: Layout) -> List<Action> {
     }
 
     if not seen.fields.has(:time) { fail layout.missing_column(:time) }
-    actions.push(cells.parse_action(layout, row.map(cell => cell[..]), index + 1))
+    actions.push(cells.parse_action(layout, by_field(field => row.at(field)[..]), index + 1))
   }
 
   layout.check_columns(field => seen.fields.has(field))
@@ -43,12 +43,12 @@ fn json_cells(
   line_number: Int,
   edit finder: MemberFinder,
   edit seen: Seen,
-) -> List<Text> {
+) -> ByField<Text> {
   document = json.parse(line)
   members = document.root().entries()  // This fails unless the line is an object.
-  var row = List.filled(Field.all.size, Text())
+  var row = by_field(_ => Text())
   for Place { field, is_fallback, path } in finder.places_among(members) {
-    if not row[Int(field)].is_empty() { continue }
+    if not row.at(field).is_empty() { continue }
     var node = document.root()
     for key in path { node = node.at(key) }
     if node.value() is :missing { continue }
@@ -57,7 +57,7 @@ fn json_cells(
     if node.value() is :null { continue }
     cell: Text = if node.value() is :number(digits) { digits } else { node.text() }
     if not cells.has_value(layout, field, cell) { continue }
-    row[Int(field)] = cell
+    row.at(field) = cell
     if is_fallback {
       seen.first_fallback_line = seen.first_fallback_line else line_number
     }

@@ -11,6 +11,29 @@ pub table Field | is_required: Bool | usual_names: Str {
   source        | false             | "source utm_source properties.utm_source context.campaign.source"
 }
 
+// Holds something for each field, such as a row's cells.
+pub data ByField<T> { time: T, event: T, account: T, device: T, source: T }
+
+pub fn by_field<T, E>(value_for: fn(Field) -> T fails E) -> ByField<T> {
+  ByField {
+    time: value_for(:time),
+    event: value_for(:event),
+    account: value_for(:account),
+    device: value_for(:device),
+    source: value_for(:source),
+  }
+}
+
+pub fn ByField.at(self, field: Field) -> edit T {
+  match field {
+    :time => @time
+    :event => @event
+    :account => @account
+    :device => @device
+    :source => @source
+  }
+}
+
 // This often names a company, so it only stands for a person in a file that has no user ID.
 pub const fallback_account = "account_id"
 
