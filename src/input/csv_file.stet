@@ -2,11 +2,10 @@
 import csv
 import ../activity { Action }
 import ../input { Contents }
+import ./account_ids { AccountCheck }
 import ./cells
 import ./headings { Name }
-import ./layout {
-  Field, InputError, Layout, by_field, fallback_account, line_error, unclear_account,
-}
+import ./layout { Field, InputError, Layout, by_field, line_error }
 import ./separators
 
 pub fn parse(text: Str, layout: Layout) -> Contents {
@@ -20,11 +19,9 @@ pub fn parse(text: Str, layout: Layout) -> Contents {
   header = rows.row.map(heading => Name(heading))
   positions = by_field(field => layout.columns_for(field, header))
   layout.check_columns(field => not positions.at(field).is_empty())
-  fallback_positions = if layout.columns.has(:account) {
-    []
-  } else {
-    headings.columns(header, Name(fallback_account), is_given: false)
-  }
+  account_columns = all_account_columns(layout, header)
+  var accounts = AccountCheck()
+  for column in account_columns { accounts.note_column(column.name) }
 
   var swallowing_line: Int? = if may_hold_rows(rows.row, separator) { rows.line } else { none }
   while rows.next() {
@@ -40,16 +37,27 @@ pub fn parse(text: Str, layout: Layout) -> Contents {
       swallowing_line = rows.line
     }
 
-    row = by_field(field => best_cell(layout, field, rows.row, positions.at(field)))
-    if fallback_positions.any(at => cells.has_value(layout, :account, rows.row[at]))
-        and not cells.has_value(layout, :account, row.account) {
-      fail unclear_account(rows.line)
+    if accounts.has_both_kinds() {
+      filled = account_columns.first_where(it => cells.has_value(layout, :account, rows.row[it.at]))
+      if filled is some(column) { accounts.note_value(column.name, rows.line) }
+      accounts.refuse_if_unclear()
     }
 
+    row = by_field(field => best_cell(layout, field, rows.row, positions.at(field)))
     actions.push(cells.parse_action(layout, row, rows.line))
   }
 
   Contents { actions, swallowing_line }
+}
+
+data Column { name: Text, at: Int }
+
+// Lists the columns under each of the account's names, though only the first name's are read.
+fn all_account_columns(layout: Layout, header: [Name]) -> List<Column> {
+  layout.names_for(:account).flat_map(name => {
+    positions = headings.columns(header, Name(name), is_given: layout.columns.has(:account))
+    positions.map(at => Column { name, at })
+  })
 }
 
 // Two stray quotes make one cell of all that's between them. If the row still has as many cells as

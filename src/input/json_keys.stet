@@ -1,7 +1,7 @@
 // Works out where a JSON line may have each field's value.
 import json
 import ./headings { Name }
-import ./layout { Field, Layout, fallback_account }
+import ./layout { Field, Layout }
 
 // One of the names under which a JSON line may have a field.
 data JsonName {
@@ -11,8 +11,9 @@ data JsonName {
   path: List<Text>,  // If the name has a dot, these exact keys are tried before the flat one.
 }
 
-// A place where a JSON line may have a field's value. Its keys lead there, from the outermost.
-pub data Place { field: Field, is_fallback: Bool, path: List<Text> }
+// A place where a JSON line may have a field's value, under one of the field's names. The path's
+// keys lead there, from the outermost.
+pub data Place { field: Field, name: Text, path: List<Text> }
 
 // Matching keys is slow, and lines mostly repeat them, so this remembers what it has worked out.
 pub type MemberFinder {
@@ -60,10 +61,10 @@ fn places_for(names: [JsonName], keys: [Text]) -> List<Place> {
   header = keys.map(key => Name(key))
   var places = List<Place>()
   for JsonName { field, is_given, flat, path } in names {
-    is_fallback = field == :account and flat.spelling == fallback_account
-    if not path.is_empty() { places.push(Place { field, is_fallback, path }) }
+    name = flat.spelling
+    if not path.is_empty() { places.push(Place { field, name, path }) }
     for at in headings.members(header, flat, is_given) {
-      places.push(Place { field, is_fallback, path: [keys[at]] })
+      places.push(Place { field, name, path: [keys[at]] })
     }
   }
 

@@ -34,9 +34,6 @@ pub fn ByField.at(self, field: Field) -> edit T {
   }
 }
 
-// This often names a company, so it only stands for a person in a file that has no user ID.
-pub const fallback_account = "account_id"
-
 pub data Layout {
   columns: Map<Field, Text> = Map(),
   local_zone: zone.Zone = zone.Zone.new_utc(),
@@ -77,11 +74,4 @@ pub fn Layout.missing_column(self, field: Field) -> InputError {
   message = "there's no column called \"{@names_for(field)[0]}\"."
     + " Use --{field.name}-column to say which one has the {field.name}"
   InputError { message }
-}
-
-// Ignoring the ID could merge two accounts on one device, and using it could merge colleagues.
-pub fn unclear_account(line: Int) -> InputError {
-  problem = "it has an {fallback_account} but no user ID."
-    + " Use --account-column to say which of them stands for one person"
-  line_error(line, problem)
 }
