@@ -17,7 +17,7 @@ pub fn parse(text: Str, layout: Layout) -> Contents {
   var rows = csv.reader(text, separator), actions = List<Action>()
   if not rows.next() { fail InputError { message: "the file is empty" } }
   header = rows.row.map(heading => Name(heading))
-  positions = by_field(field => layout.columns_for(field, header))
+  positions = by_field(field => layout.positions_for(field, header))
   layout.check_columns(field => not positions.at(field).is_empty())
   account_columns = all_account_columns(layout, header)
   var accounts = AccountCheck()
@@ -55,7 +55,8 @@ data Column { name: Text, at: Int }
 // Lists the columns under each of the account's names, though only the first name's are read.
 fn all_account_columns(layout: Layout, header: [Name]) -> List<Column> {
   layout.names_for(:account).flat_map(name => {
-    positions = headings.columns(header, Name(name), is_given: layout.columns.has(:account))
+    positions =
+      headings.column_positions(header, Name(name), is_given: layout.columns.has(:account))
     positions.map(at => Column { name, at })
   })
 }

@@ -35,7 +35,7 @@ spec fn loses_no_spelling(tried: [Int], header: [Name], name: Name, is_given: Bo
 
 // Returns the positions of the name's columns, in the order in which a row tries them. A name
 // `is_given` if it came from an option.
-pub fn columns(header: [Name], name: Name, is_given: Bool) -> List<Int> {
+pub fn column_positions(header: [Name], name: Name, is_given: Bool) -> List<Int> {
   claim honors_option(result, header, name, is_given)
   claim loses_no_spelling(result, header, name, is_given)
 
@@ -55,11 +55,11 @@ pub fn columns(header: [Name], name: Name, is_given: Bool) -> List<Int> {
 
 // Does the same for a JSON line's keys. A line may leave a key out, so one that begins with an
 // underscore doesn't stand in for it.
-pub fn members(keys: [Name], name: Name, is_given: Bool) -> List<Int> {
+pub fn key_positions(keys: [Name], name: Name, is_given: Bool) -> List<Int> {
   claim honors_option(result, keys, name, is_given)
   claim loses_no_spelling(result, keys, name, is_given)
 
-  var found = columns(keys, name, is_given)
+  var found = column_positions(keys, name, is_given)
   found.retain(at => keys[at] == name or not keys[at].is_internal())
   found
 }

@@ -16,14 +16,14 @@ data JsonName {
 pub data Place { field: Field, name: Text, path: List<Text> }
 
 // Matching keys is slow, and lines mostly repeat them, so this remembers what it has worked out.
-pub type MemberFinder {
+pub type PlaceFinder {
   names: List<JsonName>,
   key_ids: Map<Text, Int?> = Map(),  // Each is a position in `keys`, if the key matches any name.
   keys: List<Text> = [],
   places: Map<List<Int>, List<Place>> = Map(),  // These are by the IDs of a line's keys.
 }
 
-pub fn MemberFinder.new(layout: Layout) -> MemberFinder {
+pub fn PlaceFinder.new(layout: Layout) -> PlaceFinder {
   names = Field.all.flat_map(field => layout.names_for(field).map(name => JsonName {
     field,
     is_given: layout.columns.has(field),
@@ -31,10 +31,11 @@ pub fn MemberFinder.new(layout: Layout) -> MemberFinder {
     path: if name.has('.') { name.split('.').map(key => "{key}") } else { [] },
   }))
 
-  MemberFinder { names }
+  PlaceFinder { names }
 }
 
-fn MemberFinder.key_id(edit self, key: Str) -> Int? {
+// Returns none for a key that matches no name, so that it plays no part in a line's places.
+fn PlaceFinder.key_id(edit self, key: Str) -> Int? {
   if @key_ids.get(key) is some(id) { return id }
   name = Name(key)
   var id: Int? = none
@@ -48,7 +49,7 @@ fn MemberFinder.key_id(edit self, key: Str) -> Int? {
 }
 
 // Lists the places of a line with these members, in the order in which they're tried.
-pub fn MemberFinder.places_among(edit self, members: json.Members) -> edit List<Place> {
+pub fn PlaceFinder.places_among(edit self, members: json.Members) -> edit List<Place> {
   var ids = List<Int>()
   for member in members {
     if @key_id(member.name) is some(id) { ids.push(id) }
@@ -63,7 +64,7 @@ fn places_for(names: [JsonName], keys: [Text]) -> List<Place> {
   for JsonName { field, is_given, flat, path } in names {
     name = flat.spelling
     if not path.is_empty() { places.push(Place { field, name, path }) }
-    for at in headings.members(header, flat, is_given) {
+    for at in headings.key_positions(header, flat, is_given) {
       places.push(Place { field, name, path: [keys[at]] })
     }
   }

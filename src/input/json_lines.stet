@@ -3,7 +3,7 @@ import json
 import ../activity { Action }
 import ./account_ids { AccountCheck }
 import ./cells
-import ./json_keys { MemberFinder, Place }
+import ./json_keys { PlaceFinder, Place }
 import ./layout { ByField, Field, Layout, by_field, line_error }
 
 // Lines may differ in their keys, so what the file has or lacks is only known at its end.
@@ -14,7 +14,7 @@ pub fn parse(text: Str, layout: Layout) -> List<Action> {
 
   claim if succeeds { cells.has_no_stand_ins(layout, result) }
 
-  var actions = List<Action>(), reader = LineReader { finder: MemberFinder(layout) }
+  var actions = List<Action>(), reader = LineReader { finder: PlaceFinder(layout) }
   for index, line in text.lines() {
     if line.is_blank() { continue }
     row = reader.row(layout, line, index + 1) catch e { fail line_error(index + 1, "{e}") }
@@ -28,7 +28,7 @@ pub fn parse(text: Str, layout: Layout) -> List<Action> {
 }
 
 type LineReader {
-  finder: MemberFinder,
+  finder: PlaceFinder,
   fields: Set<Field> = Set(),  // Some line so far had a key for each of these, even a null one.
   accounts: AccountCheck = AccountCheck(),
 }

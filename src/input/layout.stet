@@ -52,9 +52,9 @@ pub fn Layout.names_for(self, field: Field) -> List<Text> {
 }
 
 // Finds the first of the field's names that the header has. It may be there in several spellings.
-pub fn Layout.columns_for(self, field: Field, header: [Name]) -> List<Int> {
+pub fn Layout.positions_for(self, field: Field, header: [Name]) -> List<Int> {
   for name in @names_for(field) {
-    found = headings.columns(header, Name(name), is_given: @columns.has(field))
+    found = headings.column_positions(header, Name(name), is_given: @columns.has(field))
     if not found.is_empty() { return found }
   }
 

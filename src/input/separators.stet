@@ -23,5 +23,5 @@ fn required_columns_in(layout: Layout, text: Str, separator: csv.Separator) -> I
   var rows = csv.reader(text, separator)
   _ = rows.next() catch _ { return none }
   header = rows.row.map(heading => Name(heading))
-  Field.all.count(field => field.is_required and not layout.columns_for(field, header).is_empty())
+  Field.all.count(field => field.is_required and not layout.positions_for(field, header).is_empty())
 }
