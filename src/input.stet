@@ -5,11 +5,9 @@ import ./input/cells
 import ./input/csv_file
 import ./input/json_lines
 import ./input/layout { InputError, Layout, line_error }
+import ./warnings { QuoteWatch }
 
-pub data Contents {
-  actions: List<Action>,
-  swallowing_line: Int? = none,  // The first row with a cell that may hold other rows begins here.
-}
+pub data Contents { actions: List<Action>, quotes: QuoteWatch = QuoteWatch() }
 
 pub fn parse(bytes: [u8], layout: Layout) -> Contents {
   claim if succeeds {

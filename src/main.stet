@@ -9,13 +9,12 @@ import unicode
 import zone
 import ./attempts { Funnel, StepNames, TimeLimit }
 import ./cohorts { CohortRules }
-import ./doubts
-import ./input { Contents }
+import ./input
 import ./input/layout { Field, InputError, Layout }
 import ./render
 import ./report { Refusal, Request }
 import ./timestamps
-import ./typos
+import ./warnings
 
 // --help gives each layer's bound, so a Size would add "at least 0".
 type DetourCount = Int where it >= 1
@@ -117,21 +116,13 @@ data Output { text: Text, warnings: List<Text> }
 fn run(options: Options) -> Output {
   layout = options.layout()
   request = options.request(layout.local_zone)
-  Contents { actions, swallowing_line } =
-    input.parse(io.reader_or_stdin(options.file.path()).read_all(), layout)
-  var wanted = request.funnel.steps.flat_map(step => step.ways)
-  if options.signup is some(name) { wanted.push(name) }
-  var warnings = List<Text>()
-  if typos.warning(wanted, request.ignored, actions) is some(warning) { warnings.push(warning) }
-  if swallowing_line is some(line) { warnings.push(doubts.quotes_warning(line)) }
-  if actions.all(action => action.account is none) { warnings.push(doubts.no_accounts_warning) }
-  numbers = report.build(actions, request, Clock.now())
-  if numbers.before_gap is some(moment) {
-    warnings.push(doubts.gap_warning(moment, layout.local_zone))
+  contents = input.parse(io.reader_or_stdin(options.file.path()).read_all(), layout)
+  about_file = warnings.about_file(contents, request)
+  numbers = report.build(take contents.actions, request, Clock.now())
+  Output {
+    text: render.text(numbers, layout.local_zone, options.detours),
+    warnings: (about_file + numbers.warnings).map(warning => warning.message(layout.local_zone)),
   }
-
-  for id in numbers.doubted_accounts { warnings.push(doubts.account_warning(id)) }
-  Output { text: render.text(numbers, layout.local_zone, options.detours), warnings }
 }
 
 // Prints the message on standard error, with any control characters escaped, and returns the code.

@@ -4,11 +4,11 @@ import ./activity { Action }
 import ./attempts { Funnel, Progress }
 import ./cohorts { Cohort, CohortRules }
 import ./detours { Aftermath, Exits }
-import ./doubts
 import ./noise
 import ./people { People, PersonId }
 import ./tally { StepCount }
 import ./timing { Timing }
+import ./warnings { Warning }
 
 pub data Request {
   funnel: Funnel,
@@ -37,8 +37,7 @@ pub data Report {
   never_started: Int,  // These people are in the file, but never did the first step.
   later_rows: Int,     // These rows are dated after `as_of`.
   unassigned_rows: Int,
-  before_gap: Moment?,           // If `as_of` may be a wrong date, the other rows end at this time.
-  doubted_accounts: List<Text>,  // These are counted as people, but may mean "signed out".
+  warnings: List<Warning>,  // These are the ones about its people.
 }
 
 pub table Refusal | message: Str {
@@ -254,18 +253,10 @@ spec fn is_latest(moment: Moment, actions: [Action], now: Moment) -> Bool {
     and every action in actions { action.time <= moment or action.time > now }
 }
 
-// The time is doubted just when it wasn't asked for, and at most one person has rows near it.
-spec fn Report.doubts_time_rightly(self, actions: [Action], request: Request) -> Bool {
+spec fn Report.warns_when_due(self, actions: [Action], request: Request) -> Bool {
   rows = actions.filter(action => action.time <= @as_of)
-  if request.as_of is not none or doubts.has_two_recent_people(rows, @as_of) {
-    @before_gap is none
-  } else {
-    doubts.is_latest_older_time(@before_gap, rows, @as_of)
-  }
-}
-
-spec fn Report.doubts_accounts_rightly(self, actions: [Action]) -> Bool {
-  doubts.are_placeholders_in(@doubted_accounts, actions.filter(action => action.time <= @as_of))
+  warnings.has_wrong_date_when_due(@warnings, rows, request, @as_of)
+    and warnings.has_signed_out_ids_when_due(@warnings, rows)
 }
 
 pub fn build(take actions: List<Action>, request: Request, now: Moment) -> Report {
@@ -296,22 +287,18 @@ pub fn build(take actions: List<Action>, request: Request, now: Moment) -> Repor
   claim if succeeds { result.has_right_detours(old actions, request) }
   claim if succeeds { result.merges_no_accounts(old actions) }
   claim if succeeds { result.blames_nobody_early(old actions) }
-  claim if succeeds { result.doubts_time_rightly(old actions, request) }
-  claim if succeeds { result.doubts_accounts_rightly(old actions) }
+  claim if succeeds { result.warns_when_due(old actions, request) }
 
   as_of = report_time(actions, request.as_of, now)
   later_rows = actions.count(action => action.time > as_of)
   actions.retain(action => action.time <= as_of)
   spec rows = actions
-  older_time = doubts.latest_older_time(actions, as_of)
+  older_time = warnings.latest_older_time(actions, as_of)
   everyone = people.identify(actions)
   proof accounts_are_starters(everyone, rows, request.funnel)
   proof starters_have_time(everyone, rows, request.funnel, as_of)
-  is_time_doubted =
-    request.as_of is none and not doubts.finds_two_recent_people(everyone, as_of, proof_only(rows))
-  before_gap = if is_time_doubted { older_time } else { none }
-  doubted_accounts = doubts.doubted_accounts(everyone, proof_only(rows))
-  summarize(everyone, request, as_of, later_rows, before_gap, doubted_accounts)
+  due = warnings.about_people(everyone, request, as_of, older_time, proof_only(rows))
+  summarize(everyone, request, as_of, later_rows, due)
 }
 
 fn summarize(
@@ -319,12 +306,11 @@ fn summarize(
   request: Request,
   as_of: Moment,
   later_rows: Int,
-  before_gap: Moment?,
-  take doubted_accounts: List<Text>,
+  take due: List<Warning>,
 ) -> Report {
   claim identical(result.funnel, request.funnel) and result.as_of == as_of
   claim result.later_rows == later_rows and result.unassigned_rows == everyone.unassigned_rows
-  claim result.before_gap == before_gap and result.doubted_accounts == old doubted_accounts
+  claim result.warnings == old due
   claim result.counts(everyone)
   claim result.lists_detours(everyone, request)
   claim result.narrows() and result.adds_up() and result.ways_add_up()
@@ -355,8 +341,7 @@ fn summarize(
     never_started: everyone.actions.size - started.size,
     later_rows,
     unassigned_rows: everyone.unassigned_rows,
-    before_gap,
-    doubted_accounts,
+    warnings: due,
   }
 }
 

@@ -1,11 +1,11 @@
 import random
 import ./helpers { hour }
 
-fn by_account(account: Str, name: Str, hours: Int) -> Action {
+pub fn by_account(account: Str, name: Str, hours: Int) -> Action {
   Action { name, time: hour(hours), account }
 }
 
-fn three_steps() -> Request { Request { funnel: Funnel(["a", "b", "c"], 10h) } }
+pub fn three_steps() -> Request { Request { funnel: Funnel(["a", "b", "c"], 10h) } }
 
 fn sample() -> List<Action> {
   [
@@ -105,22 +105,3 @@ test "nothing that someone does after arriving from a source changes their sourc
     expect request.journey(actions, hour(99))?.cohort.source == early.cohort.source
   }
 }
-
-test "the 72 hours include both ends, and people who never started" {
-  last = by_account("ann", "a", 100)
-  old_row = by_account("ann", "a", 0)
-  at_edge = by_account("bob", "x", 28)
-  past_edge = Action { ..at_edge, time: hour(28) - 1us }
-  expect gap_in([old_row, last, at_edge]) is none
-  expect gap_in([old_row, last, by_account("bob", "x", 100)]) is none
-  expect gap_in([old_row, last, past_edge]) == past_edge.time
-  expect gap_in([last, by_account("ann", "b", 28)]) is none  // No row is older.
-}
-
-test "a row that's nobody's can be the older row, but isn't a second person" {
-  nobody = Action { name: "a", time: hour(0) }
-  expect gap_in([nobody, Action { ..nobody, time: hour(99) }, by_account("ann", "a", 100)])
-    == hour(0)
-}
-
-fn gap_in(actions: [Action]) -> Moment? { build(actions, three_steps(), now: hour(999)).before_gap }

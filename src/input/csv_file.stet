@@ -2,6 +2,7 @@
 import csv
 import ../activity { Action }
 import ../input { Contents }
+import ../warnings { QuoteWatch }
 import ./account_ids { AccountCheck }
 import ./cells
 import ./headings { Name }
@@ -23,7 +24,8 @@ pub fn parse(text: Str, layout: Layout) -> Contents {
   var accounts = AccountCheck()
   for column in account_columns { accounts.note_column(column.name) }
 
-  var swallowing_line: Int? = if may_hold_rows(rows.row, separator) { rows.line } else { none }
+  var quotes = QuoteWatch()
+  quotes.note_row(rows.row, separator, rows.line)
   while rows.next() {
     invariant 1 + actions.size + csv.table_of(rows.remaining(), rows.separator_byte()).size
       == record_count(layout, text)
@@ -33,10 +35,7 @@ pub fn parse(text: Str, layout: Layout) -> Contents {
       fail line_error(rows.line, problem)
     }
 
-    if swallowing_line is none and may_hold_rows(rows.row, separator) {
-      swallowing_line = rows.line
-    }
-
+    quotes.note_row(rows.row, separator, rows.line)
     if accounts.has_both_kinds() {
       filled = account_columns.first_where(it => cells.has_value(layout, :account, rows.row[it.at]))
       if filled is some(column) { accounts.note_value(column.name, rows.line) }
@@ -47,7 +46,7 @@ pub fn parse(text: Str, layout: Layout) -> Contents {
     actions.push(cells.parse_action(layout, row, rows.line))
   }
 
-  Contents { actions, swallowing_line }
+  Contents { actions, quotes }
 }
 
 data Column { name: Text, at: Int }
@@ -59,12 +58,6 @@ fn all_account_columns(layout: Layout, header: [Name]) -> List<Column> {
       headings.column_positions(header, Name(name), is_given: layout.columns.has(:account))
     positions.map(at => Column { name, at })
   })
-}
-
-// Two stray quotes make one cell of all that's between them. If the row still has as many cells as
-// the header, that cell has a line break and a whole row's separators.
-fn may_hold_rows(row: [Text], separator: csv.Separator) -> Bool {
-  row.any(cell => cell.has('\n') and cell.bytes.count(byte => byte == separator) >= row.size - 1)
 }
 
 // Picks the first of those cells that has a value, if any has.
