@@ -73,14 +73,14 @@ pub fn build(take actions: List<Action>, request: Request, now: Moment) -> Repor
   }
 
   claim if succeeds {
-    result.funnel == request.funnel and result.is_right_for(old actions)
+    result.funnel == request.funnel and result.counts_each_row_and_person_once(old actions)
   }
 
   claim if succeeds {
-    result.narrows() and result.adds_up() and result.ways_add_up()
+    result.every_table_narrows() and result.breakdowns_add_up() and result.ways_add_up()
   }
 
-  claim if succeeds { result.has_right_detours(old actions, request) }
+  claim if succeeds { result.lists_the_detours_taken(old actions, request) }
   claim if succeeds { result.merges_no_accounts(old actions) }
   claim if succeeds { result.blames_nobody_early(old actions) }
   claim if succeeds { result.warns_when_due(old actions, request) }
@@ -107,9 +107,9 @@ fn summarize(
   claim identical(result.funnel, request.funnel) and result.as_of == as_of
   claim result.later_rows == later_rows and result.unassigned_rows == everyone.unassigned_rows
   claim result.warnings == old due
-  claim result.counts(everyone)
-  claim result.lists_detours(everyone, request)
-  claim result.narrows() and result.adds_up() and result.ways_add_up()
+  claim result.counts_each_person_once(everyone)
+  claim result.lists_detours_of(everyone, request)
+  claim result.every_table_narrows() and result.breakdowns_add_up() and result.ways_add_up()
 
   funnel = request.funnel
   journeys = request.journeys(everyone, as_of)
@@ -144,7 +144,7 @@ fn summarize(
 fn Request.journeys(self, everyone: People, as_of: Moment) -> List<Journey> {
   claim every journey in result { journey.progress.describes(@funnel, journey.history, as_of) }
   claim every journey in result { @funnel.is_winner(journey.progress.attempt, journey.history) }
-  claim every journey in result { journey.has_right_detours(self, as_of) }
+  claim every journey in result { journey.holds_own_detours(self, as_of) }
   claim identical(histories(result), starters(everyone, @funnel))
   claim result.size == everyone.actions.values().count(history => @funnel.is_started(history))
 
@@ -163,7 +163,7 @@ fn Request.journey(self, actions: [Action], as_of: Moment) -> Journey? {
   }
 
   claim if result is some(journey) { @funnel.is_winner(journey.progress.attempt, actions) }
-  claim if result is some(journey) { journey.has_right_detours(self, as_of) }
+  claim if result is some(journey) { journey.holds_own_detours(self, as_of) }
 
   progress = try @funnel.progress(actions, as_of)
   proof detours.winner_decides(progress.attempt, @funnel, actions, as_of)
@@ -183,7 +183,7 @@ fn count_journeys(journeys: [Journey], funnel: Funnel, as_of: Moment) -> List<St
   }
 
   claim tally.narrows(result) and result[0].reached == journeys.size
-  claim tally.are_right(result, funnel, histories(journeys), as_of)
+  claim tally.are_exact_counts(result, funnel, histories(journeys), as_of)
   claim every step, count in result {
     count.reached == journeys.count(journey => journey.progress.attempt.size > step)
   }
@@ -252,7 +252,7 @@ fn break_down<K: Key + Copy>(
     invariant every done, _ in breakdown { not _rest.has(done) }
     invariant every done, _ in groups { _rest.has(done) or breakdown.has(done) }
     invariant every done, counts in breakdown {
-      tally.are_right(
+      tally.are_exact_counts(
         counts,
         funnel,
         histories(journeys.filter(journey => key(journey.cohort) == done)),

@@ -15,8 +15,8 @@ pub spec fn narrows(counts: [StepCount]) -> Bool {
   }
 }
 
-// These are the right counts for some people, who each have one history.
-pub spec fn are_right(
+// Each of these people, who each have one history, counts at the steps of their furthest attempt.
+pub spec fn are_exact_counts(
   counts: [StepCount],
   funnel: Funnel,
   histories: [List<Action>],

@@ -6,7 +6,7 @@ spec fn Journey.has_detour(self, step: Int, name: Str) -> Bool {
 }
 
 // The journey has just the detours that the person took, less those that are ignored.
-spec fn Journey.has_right_detours(self, request: Request, as_of: Moment) -> Bool {
+spec fn Journey.holds_own_detours(self, request: Request, as_of: Moment) -> Bool {
   every step: Int {
     every name: Text {
       @has_detour(step, name)
@@ -27,12 +27,14 @@ proof fn one_more_way(journeys: [Journey], step: Size, way: Size) {
       + journeys.filter(journey => journey.progress.took(step, way)).size
 }
 
-proof fn counts_agree(journeys: [Journey], step: Int, name: Text) {
+proof fn dropouts_match_journeys(journeys: [Journey], step: Int, name: Text) {
   spec dropouts = journeys.filter_map(journey => journey.aftermath)
   claim dropouts.count(dropout => dropout.step == step and dropout.detours.has(name))
     == journeys.count(journey => journey.has_detour(step, name))
 
-  if journeys.size > 0 { counts_agree(journeys[..journeys.size - 1], step, name) }
+  if journeys.size > 0 {
+    dropouts_match_journeys(journeys[..journeys.size - 1], step, name)
+  }
 }
 
 proof fn tallies_are_detours(
@@ -42,14 +44,14 @@ proof fn tallies_are_detours(
   request: Request,
   as_of: Moment,
 ) {
-  require every journey in journeys { journey.has_right_detours(request, as_of) }
+  require every journey in journeys { journey.holds_own_detours(request, as_of) }
   require exits.tallies(step, journeys.filter_map(journey => journey.aftermath))
   claim are_detours(exits, step, histories(journeys), request, as_of)
 
   prove every detour in exits.detours {
     detour.people == journeys.count(journey => journey.has_detour(step, detour.name))
   } by {
-    counts_agree(journeys, step, detour.name)
+    dropouts_match_journeys(journeys, step, detour.name)
   }
 
   prove every detour in exits.detours { not noise.is_ignored(detour.name, request.ignored) }

@@ -1,15 +1,11 @@
 // The rules that `build` claims, and two that follow from them.
 part of report
 
-spec fn Report.narrows(self) -> Bool {
+spec fn Report.every_table_narrows(self) -> Bool {
   tally.narrows(@overall)
     and (every _, counts in @by_week { tally.narrows(counts) })
     and (every _, counts in @by_source { tally.narrows(counts) })
     and every _, counts in @by_cohort { tally.narrows(counts) }
-}
-
-spec fn headcount<K: Key>(breakdown: Breakdown<K>) -> Int {
-  breakdown.values().sum(counts => if counts.size > 0 { counts[0].reached } else { 0 })
 }
 
 spec fn starters(everyone: People, funnel: Funnel) -> [List<Action>] {
@@ -31,12 +27,12 @@ spec fn is_broken_down<K: Key + Copy>(
   (every journey in journeys { breakdown.has(key(journey.cohort)) })
     and every label, counts in breakdown {
       members = journeys.filter(journey => key(journey.cohort) == label)
-      tally.are_right(counts, funnel, histories(members), as_of)
+      tally.are_exact_counts(counts, funnel, histories(members), as_of)
     }
 }
 
 // Each of these people is put in one cohort, which all three tables use. This doesn't say which.
-spec fn Report.breaks_down(self, members: [List<Action>]) -> Bool {
+spec fn Report.puts_each_in_one_cohort(self, members: [List<Action>]) -> Bool {
   any journeys: List<Journey> {
     identical(histories(journeys), members)
       and is_broken_down(@by_week, journeys, @funnel, @as_of, cohort => cohort.week)
@@ -55,12 +51,12 @@ spec fn are_way_lines(
 ) -> Bool {
   every way, line in lines {
     members = journeys.filter(journey => journey.progress.took(step, way))
-    tally.are_right(line.counts, funnel, histories(members), as_of)
+    tally.are_exact_counts(line.counts, funnel, histories(members), as_of)
   }
 }
 
 // Each of these people is on the lines of the ways that their winning attempt used, and no others.
-spec fn Report.splits_by_way(self, members: [List<Action>]) -> Bool {
+spec fn Report.puts_each_on_winning_ways(self, members: [List<Action>]) -> Bool {
   any journeys: List<Journey> {
     identical(histories(journeys), members)
       and (every journey in journeys {
@@ -89,24 +85,24 @@ spec fn reached_on(lines: [WayLine], step: Int) -> Int {
 }
 
 // Each of these people counts once: at the steps that they reached, or as never having started.
-spec fn Report.counts(self, everyone: People) -> Bool {
+spec fn Report.counts_each_person_once(self, everyone: People) -> Bool {
   started = starters(everyone, @funnel)
-  tally.are_right(@overall, @funnel, started, @as_of)
-    and @breaks_down(started)
-    and @splits_by_way(started)
+  tally.are_exact_counts(@overall, @funnel, started, @as_of)
+    and @puts_each_in_one_cohort(started)
+    and @puts_each_on_winning_ways(started)
     and @overall[0].reached == started.size
     and @never_started == everyone.actions.size - started.size
 }
 
 // The report counts the people who own the rows up to its time. Every row is in one of their
 // histories, or in one of the two numbers of rows that were left out.
-spec fn Report.is_right_for(self, actions: [Action]) -> Bool {
+spec fn Report.counts_each_row_and_person_once(self, actions: [Action]) -> Bool {
   rows = actions.filter(action => action.time <= @as_of)
   @later_rows == actions.count(action => action.time > @as_of)
     and @unassigned_rows == rows.count(row => not people.has_owner(row, rows))
     and any everyone: People {
       everyone.are_owners_of(rows)
-        and @counts(everyone)
+        and @counts_each_person_once(everyone)
         and everyone.actions.values().sum(history => history.size) + @unassigned_rows + @later_rows
           == actions.size
     }
@@ -137,20 +133,25 @@ spec fn are_detours(
     }
 }
 
-spec fn Report.lists_detours(self, everyone: People, request: Request) -> Bool {
+spec fn Report.lists_detours_of(self, everyone: People, request: Request) -> Bool {
   @exits.size == request.funnel.steps.size - 1 and every step, exits in @exits {
     are_detours(exits, step, starters(everyone, request.funnel), request, @as_of)
   }
 }
 
-spec fn Report.has_right_detours(self, actions: [Action], request: Request) -> Bool {
+spec fn Report.lists_the_detours_taken(self, actions: [Action], request: Request) -> Bool {
   any everyone: People {
     everyone.are_owners_of(actions.filter(action => action.time <= @as_of))
-      and @lists_detours(everyone, request)
+      and @lists_detours_of(everyone, request)
   }
 }
 
-spec fn Report.adds_up(self) -> Bool {
+spec fn headcount<K: Key>(breakdown: Breakdown<K>) -> Int {
+  breakdown.values().sum(counts => if counts.size > 0 { counts[0].reached } else { 0 })
+}
+
+// The tables by week, by source and by both each start with as many people as the table of steps.
+spec fn Report.breakdowns_add_up(self) -> Bool {
   headcount(@by_week) == @overall[0].reached
     and headcount(@by_source) == @overall[0].reached
     and headcount(@by_cohort) == @overall[0].reached
@@ -194,7 +195,9 @@ spec fn Report.warns_when_due(self, actions: [Action], request: Request) -> Bool
 
 // Adding ways never lowers the number of people who reach any step.
 pub proof fn more_ways_lose_nobody(before: Report, after: Report, everyone: People) {
-  require before.counts(everyone) and after.counts(everyone) and after.funnel.widens(before.funnel)
+  require before.counts_each_person_once(everyone)
+    and after.counts_each_person_once(everyone)
+    and after.funnel.widens(before.funnel)
   claim every step, count in before.overall { count.reached <= after.overall[step].reached } by {
     all = everyone.actions.values()
     prove every history in all {
@@ -224,7 +227,7 @@ pub proof fn ignoring_changes_no_other_detour(
   first: Request,
   second: Request,
 ) {
-  require before.lists_detours(everyone, first) and after.lists_detours(everyone, second)
+  require before.lists_detours_of(everyone, first) and after.lists_detours_of(everyone, second)
   require identical(first.funnel, second.funnel) and before.as_of == after.as_of
   claim every step, exits in before.exits {
     every detour in exits.detours {
