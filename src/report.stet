@@ -36,10 +36,10 @@ pub data Report {
   by_week: Breakdown<time.Date?>,
   by_source: Breakdown<Text?>,
   by_cohort: Breakdown<Cohort>,
-  never_started: Int,  // These people are in the file, but never did the first step.
-  later_rows: Int,     // These rows are dated after `as_of`.
+  never_started: Int,   // These people are in the file, but never did the first step.
+  later_rows: Int = 0,  // These rows are dated after `as_of`.
   unassigned_rows: Int,
-  warnings: List<Warning>,  // These are the ones about its people.
+  warnings: List<Warning> = [],  // These are the ones about its people.
 }
 
 pub table Refusal | message: Str {
@@ -93,20 +93,17 @@ pub fn build(take actions: List<Action>, request: Request, now: Moment) -> Repor
   everyone = people.identify(actions)
   proof accounts_are_starters(everyone, rows, request.funnel)
   proof starters_have_time(everyone, rows, request.funnel, as_of)
-  due = warnings.about_people(everyone, request, as_of, older_time, proof_only(rows))
-  summarize(everyone, request, as_of, later_rows, due)
+  Report {
+    ..summarize(everyone, request, as_of),
+    later_rows,
+    warnings: warnings.about_people(everyone, request, as_of, older_time, proof_only(rows)),
+  }
 }
 
-fn summarize(
-  everyone: People,
-  request: Request,
-  as_of: Moment,
-  later_rows: Int,
-  take due: List<Warning>,
-) -> Report {
+// Works out the tables for these people.
+fn summarize(everyone: People, request: Request, as_of: Moment) -> Report {
   claim identical(result.funnel, request.funnel) and result.as_of == as_of
-  claim result.later_rows == later_rows and result.unassigned_rows == everyone.unassigned_rows
-  claim result.warnings == old due
+  claim result.unassigned_rows == everyone.unassigned_rows
   claim result.counts_each_person_once(everyone)
   claim result.lists_detours_of(everyone, request)
   claim result.every_table_narrows() and result.breakdowns_add_up() and result.ways_add_up()
@@ -135,9 +132,7 @@ fn summarize(
     by_source: break_down(journeys, funnel, as_of, cohort => cohort.source),
     by_cohort: break_down(journeys, funnel, as_of, cohort => cohort),
     never_started: everyone.actions.size - started.size,
-    later_rows,
     unassigned_rows: everyone.unassigned_rows,
-    warnings: due,
   }
 }
 
