@@ -162,13 +162,6 @@ pub fn Funnel.progress(self, actions: [Action], as_of: Moment) -> Progress? {
   claim (result is not none) == @reaches(actions, 0)
   claim if result is some(progress) { progress.describes(self, actions, as_of) }
   claim if result is some(progress) { @is_winner(progress.attempt, actions) }
-  claim if result is some(progress) {
-    (progress.outcome == :completed) == (progress.attempt.size == @steps.size)
-  }
-
-  claim if result is some(progress) and progress.outcome != :completed {
-    (progress.outcome == :dropped) == @has_run_out(actions, as_of)
-  }
 
   attempt = try search.furthest_attempt(self, actions)
   if attempt.size == @steps.size { return Progress { attempt, outcome: :completed } }

@@ -27,21 +27,6 @@ spec fn was_seen(actions: [Action], account: Str, device: Str) -> Bool {
   any action in actions { action.account == account and action.device == device }
 }
 
-// A signed-in row is its own account's. An anonymous one is either an account's that used its
-// device, or the visitor's on a device that no account used.
-pub spec fn may_own(person: PersonId, action: Action, actions: [Action]) -> Bool {
-  match person {
-    :account(account) => if action.account is some(signed_in) {
-      signed_in == account
-    } else {
-      action.device is some(device) and was_seen(actions, account, device)
-    }
-    :visitor(device) => action.account is none
-      and action.device == device
-      and every other in actions { other.device != device or other.account is none }
-  }
-}
-
 spec fn is_only_account(actions: [Action], account: Str, device: Str) -> Bool {
   was_seen(actions, account, device) and every other in actions {
     if other.device == device and other.account is some(rival) { rival == account }
@@ -64,13 +49,20 @@ spec fn is_next_account(actions: [Action], account: Str, device: Str, time: Mome
   }
 }
 
-// Says exactly whose a row is, where `may_own` only says whose it can't be.
+// A signed-in row is its own account's. An anonymous one goes to its device's only account or its
+// next one, or to the visitor on a device that no account used.
 pub spec fn owns(person: PersonId, action: Action, actions: [Action]) -> Bool {
-  if person is :account(account) and action.account is none and action.device is some(device) {
-    is_only_account(actions, account, device)
-      or is_next_account(actions, account, device, action.time)
-  } else {
-    may_own(person, action, actions)
+  match person {
+    :account(account) => if action.account is some(signed_in) {
+      signed_in == account
+    } else {
+      action.device is some(device)
+        and (is_only_account(actions, account, device)
+          or is_next_account(actions, account, device, action.time))
+    }
+    :visitor(device) => action.account is none
+      and action.device == device
+      and every other in actions { other.device != device or other.account is none }
   }
 }
 
@@ -93,19 +85,6 @@ pub spec fn People.are_owners_of(self, rows: [Action]) -> Bool {
 
 pub fn identify(take actions: List<Action>) -> People {
   claim result.are_owners_of(old actions)
-
-  claim every person, history in result.actions {
-    history.size > 0 and every action in history {
-      (old actions).has(action) and may_own(person, action, old actions)
-    }
-  }
-
-  claim every action in old actions {
-    if action.account is some(account) {
-      result.actions.get(:account(account)) is some(history) and history.has(action)
-    }
-  }
-
   claim result.actions.values().sum(history => history.size) + result.unassigned_rows
     == (old actions).size
 
@@ -113,12 +92,6 @@ pub fn identify(take actions: List<Action>) -> People {
   devices = devices_with_accounts(actions)
   var people = People { actions: Map(), unassigned_rows: 0 }
   for index, action in take actions {
-    invariant every done in (old actions)[..index] {
-      if done.account is some(account) {
-        people.actions.get(:account(account)) is some(history) and history.has(done)
-      }
-    }
-
     invariant every person, history in people.actions {
       history.size > 0 and history == rows[..index].filter(row => owns(person, row, rows))
     }
@@ -203,7 +176,7 @@ fn Device.new(seen: [SignIn]) -> Device {
 fn owner(action: Action, devices: Map<Text, Device>, rows: ProofOnly<List<Action>>) -> PersonId? {
   proved require describes_devices(devices, rows)
   claim every person: PersonId { (result == person) == owns(person, action, rows) }
-  claim if result is some(person) { owns(person, action, rows) and may_own(person, action, rows) }
+  claim if result is some(person) { owns(person, action, rows) }
 
   if action.account is some(account) { return :account(account) }
   id = try action.device
