@@ -1,4 +1,4 @@
-import ./helpers { history, hour, ten_hour_funnel }
+import ./testing/helpers { history, hour, ten_hour_funnel }
 
 fn furthest_hours(steps: Str, actions: Str) -> List<Int> {
   attempt = search.furthest_attempt(ten_hour_funnel(steps), history(actions)) else return []

@@ -1,5 +1,5 @@
 import tzdata
-import ./helpers { history, hour, ten_hour_funnel }
+import ./testing/helpers { history, hour, ten_hour_funnel }
 
 fn visit(hours: Int, source: Text? = none) -> Action {
   Action { name: "visit", time: hour(hours), device: "d1", source }

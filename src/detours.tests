@@ -1,4 +1,4 @@
-import ./helpers { attempt_at, history, hour, ten_hour_funnel }
+import ./testing/helpers { attempt_at, history, hour, ten_hour_funnel }
 
 // Everyone here did step a at hour 0 and step b at hour 2, and never got to c in time.
 fn exits(people: [Str], step: Int = 1, ignored: [Text] = []) -> Exits {

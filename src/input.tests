@@ -1,7 +1,7 @@
 import json
 import random
 import unicode
-import ./helpers { hour }
+import ./testing/helpers { hour }
 import ./input/layout { Field, Layout }
 
 fn problem_with(text: [u8], layout: Layout = Layout {}) -> Text {

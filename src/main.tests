@@ -1,7 +1,9 @@
 // These tests run the real main on a simulated machine.
 import random
 import server/scenarios { CommandResult, run_command, start_command }
-import ./model { Row, World, noisy_world, patterns_for, random_world, random_world_with_ways }
+import ./testing/model { day_before_gap, patterns_for }
+import ./testing/real { real_report }
+import ./testing/worlds { Row, World, noisy_world, random_world, random_world_with_ways }
 
 const events = """
   timestamp,event,user_id,anonymous_id,source
@@ -210,7 +212,7 @@ fn World.command_line(self) -> Text {
   line
 }
 
-// model.tests checks the numbers that this expects, and render.tests checks how they're printed.
+// random_reports.tests checks the numbers that this expects, and render.tests how they're printed.
 test "the command prints the same report from either format, in any order" (seed: u64)
     with scenarios {
   var rng = random.new(seed)
@@ -225,7 +227,7 @@ test "the command prints the same report from either format, in any order" (seed
     world.rows.push(Row { day, name: "b", account: "ann", device: "d1", source: "" })
   }
 
-  expected = render.text(world.real_report(), world.local_zone(), max_detours: 5)
+  expected = render.text(real_report(world), world.local_zone(), max_detours: 5)
   with_tool(() => {
     for _ in 0..2 {
       rng.shuffle(edit world.rows)
@@ -293,7 +295,7 @@ test "the report's time is doubted just when at most one person is near it" (see
   world.rows.push(Row { day: rng.below(22), name: "x", account: "", device: "d1", source: "" })
   with_tool(() => {
     warnings = warnings_with("--as-of", run_command(world.command_line(), input: world.csv_file()))
-    if world.day_before_gap() is some(day) {
+    if day_before_gap(world) is some(day) {
       shown = world.local_zone().format("%F %H:%M %Z", world.moment(day))
       expect warnings is [warning] and warning.contains(shown)
     } else {
@@ -307,7 +309,7 @@ test "one row long after the rest is always noticed, and its warning undoes the 
   var rng = random.new(seed)
   var world = World { ..random_world(edit rng), today: 364, as_of: none }
   world.rows.push(Row { day: 15, name: "a", account: "ann", device: "d1", source: "" })
-  right = render.text(world.real_report(), world.local_zone(), max_detours: 5)
+  right = render.text(real_report(world), world.local_zone(), max_detours: 5)
   world.rows.push(Row { ..world.rows[rng.below(world.rows.size)], day: 19 + rng.below(300) })
   with_tool(() => {
     warnings = warnings_with("--as-of", run_command(world.command_line(), input: world.csv_file()))

@@ -1,4 +1,4 @@
-import ./helpers { hour }
+import ./testing/helpers { hour }
 
 fn visit(name: Str, hours: Int, device: Str) -> Action {
   Action { name, time: hour(hours), device }

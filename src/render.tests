@@ -1,7 +1,8 @@
 import random
 import ./activity { Action }
-import ./helpers { hour, ten_hour_funnel }
-import ./model { random_world, random_world_with_ways }
+import ./testing/helpers { hour, ten_hour_funnel }
+import ./testing/real { real_report }
+import ./testing/worlds { random_world, random_world_with_ways }
 import ./report { Request, WayLine }
 
 fn printed(actions: List<Action>) -> Text {
@@ -107,7 +108,7 @@ fn expect_notes(page: Str, numbers: Report) {
 test "every count is printed in its place, and so is all that's left out" (seed: u64) {
   var rng = random.new(seed)
   world = if each(false, true) { random_world_with_ways(edit rng) } else { random_world(edit rng) }
-  numbers = world.real_report() catch _ { return }  // model.tests checks when there's no report.
+  numbers = real_report(world) catch _ { return }  // random_reports.tests checks when it fails.
   page = text(numbers, world.local_zone(), max_detours: 5)
   expect_steps(page, numbers)
   expect_ways(page, numbers)
@@ -118,12 +119,12 @@ test "every count is printed in its place, and so is all that's left out" (seed:
 test "the order of the rows doesn't change the printed text" (seed: u64) {
   var rng = random.new(seed)
   var world = random_world(edit rng)
-  numbers = world.real_report() catch _ { return }
+  numbers = real_report(world) catch _ { return }
   rng.shuffle(edit world.rows)
 
   // With a short list, a tie between detours also decides which are shown.
   max_detours = 1 + rng.below(4)
-  expect text(world.real_report(), world.local_zone(), max_detours)
+  expect text(real_report(world), world.local_zone(), max_detours)
     == text(numbers, world.local_zone(), max_detours)
 }
 
@@ -151,7 +152,7 @@ test "a long name from the file only lengthens the lines that it's on" (seed: u6
     if row.source == "ads" { row.source = long }
   }
 
-  numbers = world.real_report() catch _ { return }
+  numbers = real_report(world) catch _ { return }
   for line in text(numbers, world.local_zone(), max_detours: 5).lines() {
     expect line.size < 120 or line.contains("long")
   }

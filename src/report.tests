@@ -1,5 +1,5 @@
 import random
-import ./helpers { hour }
+import ./testing/helpers { hour }
 
 pub fn by_account(account: Str, name: Str, hours: Int) -> Action {
   Action { name, time: hour(hours), account }

@@ -1,4 +1,4 @@
-import ./helpers { history, hour, ten_hour_funnel }
+import ./testing/helpers { history, hour, ten_hour_funnel }
 
 // Writes the winning attempt in the same form as `actions`.
 fn winner(steps: Str, ways: Str, actions: Str) -> Text {

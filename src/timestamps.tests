@@ -1,6 +1,6 @@
 import time
 import tzdata
-import ./helpers { hour }
+import ./testing/helpers { hour }
 
 fn in_utc(text: Str) -> Moment? { parse(text, zone.Zone.new_utc()) }
 

@@ -1,4 +1,4 @@
-import ./helpers { attempt_at }
+import ./testing/helpers { attempt_at }
 
 fn at_hours(hours: [Int]) -> Progress { Progress { attempt: attempt_at(hours), outcome: :dropped } }
 

@@ -1,4 +1,4 @@
-import ./helpers { history, hour }
+import ./testing/helpers { history, hour }
 import ./report { by_account, three_steps }
 
 fn warning(wanted: [Text], ignored: [Text], actions: [Action]) -> Text? {
