@@ -1,7 +1,7 @@
-import json
 import random
 import unicode
 import ./testing/helpers { hour }
+import ./testing/sheets { Sheet }
 import ./input/layout { Field, Layout }
 
 fn problem_with(text: [u8], layout: Layout = Layout {}) -> Text {
@@ -110,19 +110,6 @@ test "an account_id with no user_id beside it might be a person or a company, so
     == [Action { time: hour(9), name: "home", account }]
 }
 
-// Writes the same table as CSV and as JSON Lines. Each row also gets a time and an action.
-fn both_formats(headings: [Text], rows: [List<Text>]) -> List<Text> {
-  var csv_text = "time,event,{headings.join(",")}\n", json_text = ""
-  for row in rows {
-    csv_text += "1772442000,home,{row.join(",")}\n"
-    json_text += `{"time":1772442000,"event":"home"`
-    for column, cell in row { json_text += ",\"{headings[column]}\":\"{cell}\"" }
-    json_text += "}\n"
-  }
-
-  [csv_text, json_text]
-}
-
 test "no row's ID is overlooked, and people's IDs are never mixed with companies'" (seed: u64) {
   var rng = random.new(seed), names: List<Text> = ["user_id", "userId", "account_id"]
   rng.shuffle(edit names)
@@ -138,7 +125,12 @@ test "no row's ID is overlooked, and people's IDs are never mixed with companies
     ids[index] is none and row.any(cell => cell != "" and cell != "null")
   }
 
-  for text in both_formats(headings, rows) {
+  sheet = Sheet {
+    headings: ["time", "event"] + headings,
+    rows: rows.map(row => ["1772442000", "home"] + row),
+  }
+
+  for text in sheet.both_formats() {
     if would_lose_an_id {
       expect problem_with(text).contains("--account-column")
     } else {
@@ -224,17 +216,17 @@ test "a damaged file doesn't panic" (is_json: Bool, position: u16, new_byte: u8?
 
 data Column { heading: Text, cell: Text }
 
+fn one_row(columns: [Column]) -> Sheet {
+  Sheet { headings: columns.map(it => it.heading), rows: [columns.map(it => it.cell)] }
+}
+
 // Returns a row that has these columns for the field, and the other fields under their usual names.
-fn row_with(field: Field, columns: [Column]) -> List<Column> {
+fn row_with(field: Field, columns: [Column]) -> Sheet {
   others = Field.all.filter(other => other != field).map(other => {
     Column { heading: other.usual_names.words().list()[0], cell: "1772442000" }
   })
 
-  others[..2] + columns + others[2..]
-}
-
-fn csv_of(row: [Column]) -> Text {
-  row.map(column => column.heading).join(",") + "\n" + row.map(column => column.cell).join(",")
+  one_row(others[..2] + columns + others[2..])
 }
 
 // Returns none if the file is refused.
@@ -244,9 +236,7 @@ fn actions_in(text: Str, layout: Layout = Layout {}) -> List<Action>? {
 
 // Returns what's read from a row in which the field has just this cell, under its usual name.
 fn plain_reading(field: Field, cell: Str) -> List<Action>? {
-  actions_in(csv_of(row_with(field, [
-    Column { heading: field.usual_names.words().list()[0], cell },
-  ])))
+  actions_in(row_with(field, [Column { heading: field.usual_names.words().list()[0], cell }]).csv())
 }
 
 // Changes the case of some letters, and puts underscores and spaces between them.
@@ -282,7 +272,7 @@ test "a column that's named exactly is read, whatever is beside it" (seed: u64) 
   var rng = random.new(seed)
   field = each(Field.all)
   columns = similar_columns(edit rng, "my_id")
-  text = csv_of(row_with(field, columns))
+  text = row_with(field, columns).csv()
   for column in columns {
     expect actions_in(text, naming(field, column.heading)) == plain_reading(field, column.cell)
   }
@@ -303,7 +293,7 @@ test "of similar headings, the exact one is tried first, and an underscore is a 
   names = field.usual_names.words().filter(name => name == name.lower_ascii())
   name = names[rng.below(names.size)]
   columns = similar_columns(edit rng, name)
-  text = csv_of(row_with(field, columns))
+  text = row_with(field, columns).csv()
   expected = plain_reading(field, expected_cell(columns, name))
   expect actions_in(text) == expected
   if columns.all(column => column.heading != name) {
@@ -326,7 +316,7 @@ test "any white space, around a heading or inside it, is as good as none" {
     name = field.usual_names.words().list()[0]
     for at in 0..=name.size {
       column = Column { heading: "\"{name[..at]}{space}{name[at..]}\"", cell: "1772443000" }
-      expect actions_in(csv_of(row_with(field, [column]))) == plain_reading(field, column.cell)
+      expect actions_in(row_with(field, [column]).csv()) == plain_reading(field, column.cell)
     }
   }
 }
@@ -342,8 +332,8 @@ test "white space around headings never changes which of them is read" (seed: u6
     Column { ..column, heading: "\"{heading}\"" }
   })
 
-  plain_text = csv_of(row_with(field, columns))
-  padded_text = csv_of(row_with(field, padded))
+  plain_text = row_with(field, columns).csv()
+  padded_text = row_with(field, padded).csv()
   expect actions_in(padded_text) == actions_in(plain_text)
   for at, column in columns {
     expected = actions_in(plain_text, naming(field, column.heading))
@@ -353,7 +343,7 @@ test "white space around headings never changes which of them is read" (seed: u6
 }
 
 fn is_found(name: Str, heading: Str) -> Bool {
-  actions_in(csv_of(row_with(:source, [Column { heading, cell: "ads" }])), naming(:source, name))
+  actions_in(row_with(:source, [Column { heading, cell: "ads" }]).csv(), naming(:source, name))
     == plain_reading(:source, "ads")
 }
 
@@ -371,11 +361,6 @@ test "accents matter, but not whether they're typed as characters of their own" 
   expect is_found("événement", heading: "E\u{301}ve\u{301}nement")
 }
 
-fn json_of(row: [Column]) -> Text {
-  members = row.map(column => "{json.quote(column.heading)}:{json.quote(column.cell)}")
-  "\{{members.join(",")}}\n"
-}
-
 test "a JSON line picks among its keys as a CSV does, but an underscore has to be named" (
   seed: u64,
 ) {
@@ -385,12 +370,13 @@ test "a JSON line picks among its keys as a CSV does, but an underscore has to b
   columns = similar_columns(edit rng, name)
   plain = columns.filter(column => not column.heading.starts_with("_"))
   padding = ["", " ", "\t", "\u{a0}"][rng.below(4)]
-  line = json_of(row_with(field, columns.map(it => Column { ..it, heading: padding + it.heading })))
-  expect actions_in(line) == actions_in(csv_of(row_with(field, plain)))
+  line =
+    row_with(field, columns.map(it => Column { ..it, heading: padding + it.heading })).json_lines()
+  expect actions_in(line) == actions_in(row_with(field, plain).csv())
   for given in [name[..], "_{name}", respell(edit rng, name)] + columns.map(it => it.heading[..]) {
     readable = if columns.any(column => column.heading == given) { columns } else { plain }
     expect actions_in(line, naming(field, given))
-      == actions_in(csv_of(row_with(field, readable)), naming(field, given))
+      == actions_in(row_with(field, readable).csv(), naming(field, given))
   }
 }
 
@@ -404,7 +390,7 @@ test "no value is lost, however each JSON line spells and orders its keys" (seed
     })
 
     rng.shuffle(edit row)
-    text += json_of(row)
+    text += one_row(row).json_lines()
     expected.push(Action {
       time: hour(9) + 1s * at,
       name: cells[1],
@@ -421,8 +407,8 @@ test "an account_id with no user ID is refused in any spelling, and on any line"
   var rng = random.new(seed)
   user = Column { heading: respell(edit rng, "user_id"), cell: each("ann", "") }
   company = Column { heading: respell(edit rng, "account_id"), cell: "acme" }
-  user_line = json_of(row_with(:account, [user]))
-  company_line = json_of(row_with(:account, [company]))
+  user_line = row_with(:account, [user]).json_lines()
+  company_line = row_with(:account, [company]).json_lines()
   expect problem_with(user_line + company_line).starts_with("line 2: it has an account_id but no")
   expect problem_with(company_line + user_line).starts_with("line 1: it has an account_id but no")
   expect actions_in(company_line) == plain_reading(:account, "acme")
@@ -455,8 +441,8 @@ test "a device ID of zeros is read just as null is, whatever is beside it" (seed
     }))
   })
 
-  expect actions_in(csv_of(rows[0]), layout) == actions_in(csv_of(rows[1]), layout)
-  expect actions_in(json_of(rows[0]), layout) == actions_in(json_of(rows[1]), layout)
+  expect actions_in(rows[0].csv(), layout) == actions_in(rows[1].csv(), layout)
+  expect actions_in(rows[0].json_lines(), layout) == actions_in(rows[1].json_lines(), layout)
 }
 
 test "only that ID is missing, and only as a device" {
@@ -565,7 +551,7 @@ test "a header with no usual names, or with a broken quote, is refused for that"
 }
 
 test "the order of the rows changes neither what's read nor whether it's accepted" (seed: u64) {
-  var rng = random.new(seed), rows = List<List<Column>>()
+  var rng = random.new(seed), rows = List<Sheet>()
   for _ in 0..=rng.below(4) {
     name = ["user_id", "user_id", "account_id", "email"][rng.below(4)]
     rows.push(row_with(:account, similar_columns(edit rng, name)))
@@ -579,7 +565,7 @@ test "the order of the rows changes neither what's read nor whether it's accepte
     ["1772442000", "a", "{person}", extra].join(separator)
   })
 
-  var json_lines = rows.map(row => json_of(row))
+  var json_lines = rows.map(row => row.json_lines())
   before = [accounts_in(json_lines.join("")), accounts_in("{header}\n{csv_lines.join("\n")}")]
   rng.shuffle(edit json_lines)
   rng.shuffle(edit csv_lines)

@@ -2,7 +2,8 @@
 import random
 import server/scenarios { CommandResult, run_command, start_command }
 import ./testing/model { day_before_gap, patterns_for }
-import ./testing/real { real_report }
+import ./testing/real { command_line, csv_file, json_file, real_report }
+import ./testing/sheets { Sheet }
 import ./testing/worlds { Row, World, noisy_world, random_world, random_world_with_ways }
 
 const events = """
@@ -183,35 +184,6 @@ test "a reader that goes away ends the tool with 141" with scenarios {
   })
 }
 
-// The times have no offset, so they're only right if they're read in the world's zone.
-fn World.local_time(self, day: Int) -> Text { @local_zone().format("%FT%T", @moment(day)) }
-
-fn World.csv_file(self) -> Text {
-  lines = @rows.map(row => {
-    "{row.source},{row.name},{@local_time(row.day)},{row.device},{row.account}\n"
-  })
-
-  "source,event,time,device_id,user_id\n" + lines.join("")
-}
-
-fn World.json_file(self) -> Text {
-  lines = @rows.map(row => {
-    "\{\"time\":\"{@local_time(row.day)}\",\"event\":\"{row.name}\",\"userId\":\"{row.account}\","
-      + "\"anonymousId\":\"{row.device}\",\"properties\":\{\"utm_source\":\"{row.source}\"}}\n"
-  })
-
-  lines.join("")
-}
-
-fn World.command_line(self) -> Text {
-  var line = "- {@steps.join(" ")} --within {@limit}d --zone {@zone_name}"
-  if @as_of is some(day) { line += " --as-of {@local_time(day)}" }
-  if @signup != "" { line += " --signup {@signup}" }
-  for (step, action) in @ors { line += " --or {step}={action}" }
-  for pattern in @ignored { line += " --ignore '{pattern}'" }
-  line
-}
-
 // random_reports.tests checks the numbers that this expects, and render.tests how they're printed.
 test "the command prints the same report from either format, in any order" (seed: u64)
     with scenarios {
@@ -231,8 +203,8 @@ test "the command prints the same report from either format, in any order" (seed
   with_tool(() => {
     for _ in 0..2 {
       rng.shuffle(edit world.rows)
-      for input in [world.csv_file(), world.json_file()] {
-        result = run_command(world.command_line(), input: input)
+      for input in [csv_file(world), json_file(world)] {
+        result = run_command(command_line(world), input: input)
         expect result.stdout == expected and result.exit_code == 0
       }
     }
@@ -294,7 +266,7 @@ test "the report's time is doubted just when at most one person is near it" (see
 
   world.rows.push(Row { day: rng.below(22), name: "x", account: "", device: "d1", source: "" })
   with_tool(() => {
-    warnings = warnings_with("--as-of", run_command(world.command_line(), input: world.csv_file()))
+    warnings = warnings_with("--as-of", run_command(command_line(world), input: csv_file(world)))
     if day_before_gap(world) is some(day) {
       shown = world.local_zone().format("%F %H:%M %Z", world.moment(day))
       expect warnings is [warning] and warning.contains(shown)
@@ -312,10 +284,10 @@ test "one row long after the rest is always noticed, and its warning undoes the 
   right = render.text(real_report(world), world.local_zone(), max_detours: 5)
   world.rows.push(Row { ..world.rows[rng.below(world.rows.size)], day: 19 + rng.below(300) })
   with_tool(() => {
-    warnings = warnings_with("--as-of", run_command(world.command_line(), input: world.csv_file()))
+    warnings = warnings_with("--as-of", run_command(command_line(world), input: csv_file(world)))
     expect warnings.size == 1
     advice = warnings[0].cut_text("--as-of").1 else ""
-    mended = run_command("{world.command_line()} --as-of {advice}", input: world.csv_file())
+    mended = run_command("{command_line(world)} --as-of {advice}", input: csv_file(world))
     expect counted_part(mended.stdout) == counted_part(right)
   })
 }
@@ -431,22 +403,6 @@ test "--signed-out matches a JSON number, which then doesn't hide another ID" wi
   })
 }
 
-// Writes the same table as CSV and as JSON Lines, where a plain integer is a number.
-fn both_formats(headings: [Text], rows: [List<Text>]) -> List<Text> {
-  var csv_text = "{headings.join(",")}\n", json_text = ""
-  for row in rows {
-    csv_text += "{row.join(",")}\n"
-    members = List.filled_by(row.size, at => {
-      is_number = row[at].to_int() is some(number) and "{number}" == row[at]
-      "\"{headings[at]}\":{if is_number { "{row[at]}" } else { "\"{row[at]}\"" }}"
-    })
-
-    json_text += "\{{members.join(",")}}\n"
-  }
-
-  [csv_text, json_text]
-}
-
 test "--signed-out does just what emptying those account cells does" (seed: u64) with scenarios {
   var rng = random.new(seed), names: List<Text> = ["user_id", "userId", "account_id"]
   rng.shuffle(edit names)
@@ -470,10 +426,12 @@ test "--signed-out does just what emptying those account cells does" (seed: u64)
   column = if rng.below(4) == 0 { "--account-column {names[0]}" } else { "" }
   arguments = "- step0 step1 --within 2d {column}"
   options = signed_out.map(id => "--signed-out '{id}'").join(" ")
+  files = Sheet { headings, rows }.both_formats()
+  emptied_files = Sheet { headings, rows: emptied }.both_formats()
   with_tool(() => {
-    for format, input in both_formats(headings, rows) {
+    for format, input in files {
       expect run_command("{arguments} {options}", input: input)
-        == run_command(arguments, input: both_formats(headings, emptied)[format])
+        == run_command(arguments, input: emptied_files[format])
     }
   })
 }
@@ -494,7 +452,7 @@ test "an ID is doubted just when it's a likely placeholder that the report count
   counted = world.rows.filter(row => row.day <= (world.as_of else world.today))
   expected = doubtful.filter(id => counted.any(row => row.account == id))
   with_tool(() => {
-    result = run_command(world.command_line(), input: world.csv_file())
+    result = run_command(command_line(world), input: csv_file(world))
     expect warnings_with("--signed-out", result).map(line => "{line.split('"').list()[1]}")
       == expected
   })
@@ -547,8 +505,8 @@ test "the account column is doubted just when no row of the file has an account"
 
   rng.shuffle(edit world.rows)
   with_tool(() => {
-    for input in [world.csv_file(), world.json_file()] {
-      result = run_command("{world.command_line()} --signed-out 0", input: input)
+    for input in [csv_file(world), json_file(world)] {
+      result = run_command("{command_line(world)} --signed-out 0", input: input)
       expect result.exit_code == 0
       expect warnings_with("--account-column", result).size == if has_account { 0 } else { 1 }
     }
@@ -1413,8 +1371,8 @@ test "--ignore only adds the ACTIONs that cover nothing to the warnings" (seed: 
   names = world.rows.map(row => row.name).filter(name => name != "")
   unused = world.ignored.filter(pattern => not names.any(name => patterns_for(name).has(pattern)))
   with_tool(() => {
-    before = run_command(World { ..world, ignored: [] }.command_line(), input: world.csv_file())
-    after = run_command(world.command_line(), input: world.csv_file())
+    before = run_command(command_line(World { ..world, ignored: [] }), input: csv_file(world))
+    after = run_command(command_line(world), input: csv_file(world))
     expect missing_names(after) == Set.of(missing_names(before) + unused).keys()
     expect other_warnings(after) == other_warnings(before)
   })

@@ -1,8 +1,9 @@
-// Gives a world to the real program.
+// Gives a world to the real program: straight to `report.build`, or as a command line and a file.
 import ../activity { Action }
 import ../attempts { Funnel }
 import ../cohorts { CohortRules }
 import ../report { Report, Request }
+import ./sheets { Sheet }
 import ./worlds { World }
 
 fn optional(text: Str) -> Text? {
@@ -35,4 +36,41 @@ pub fn real_report(world: World) -> Report {
   }
 
   report.build(actions, request, now: world.moment(world.today))
+}
+
+pub fn command_line(world: World) -> Text {
+  var line = "- {world.steps.join(" ")} --within {world.limit}d --zone {world.zone_name}"
+  if world.as_of is some(day) { line += " --as-of {local_time(world, day)}" }
+  if world.signup != "" { line += " --signup {world.signup}" }
+  for (step, action) in world.ors { line += " --or {step}={action}" }
+  for pattern in world.ignored { line += " --ignore '{pattern}'" }
+  line
+}
+
+// The two formats differ in their headings too.
+pub fn csv_file(world: World) -> Text {
+  sheet = Sheet {
+    headings: ["source", "event", "time", "device_id", "user_id"],
+    rows: world.rows.map(row => {
+      [row.source, row.name, local_time(world, row.day), row.device, row.account]
+    }),
+  }
+
+  sheet.csv()
+}
+
+pub fn json_file(world: World) -> Text {
+  sheet = Sheet {
+    headings: ["time", "event", "userId", "anonymousId", "properties.utm_source"],
+    rows: world.rows.map(row => {
+      [local_time(world, row.day), row.name, row.account, row.device, row.source]
+    }),
+  }
+
+  sheet.json_lines(is_nested: true)
+}
+
+// The times have no offset, so they're only right if they're read in the world's zone.
+fn local_time(world: World, day: Int) -> Text {
+  world.local_zone().format("%FT%T", world.moment(day))
 }
