@@ -9,6 +9,12 @@ fn problem_with(text: [u8], layout: Layout = Layout {}) -> Text {
   "no problem"
 }
 
+fn naming(field: Field, name: Str) -> Layout {
+  Layout { columns: Map.of_pairs([(field, "{name}")]) }
+}
+
+fn usual_name(field: Field) -> Text { field.usual_names.words().list()[0] }
+
 fn ann_signs_up() -> Action {
   Action { time: hour(9), name: "sign up", account: "ann", device: "d1", source: "ads" }
 }
@@ -37,7 +43,7 @@ test "a heading of several lines doesn't decide the separator" {
 
 test "a column that the user names is used in place of the usual one" {
   text = "time,event,user_id,email,device_id,source\n1772442000,sign up,7,ann,d1,ads\n"
-  layout = Layout { columns: Map.of_pairs([(Field.account, "Email")]) }
+  layout = naming(:account, "Email")
   expect parse(text, layout).actions == [ann_signs_up()]
 }
 
@@ -54,7 +60,7 @@ test "a missing column is refused, with the option that mends it" {
   expect problem_with("time,event,who,device_id\n").contains("--account-column")
   expect problem_with("time,event,user_id\n") == "no problem"
 
-  layout = Layout { columns: Map.of_pairs([(Field.source, "channel")]) }
+  layout = naming(:source, "channel")
   expect problem_with("time,event,user_id,source\n", layout).contains(`called "channel"`)
 }
 
@@ -106,7 +112,7 @@ test "an account_id with no user_id beside it might be a person or a company, so
       + " Use --account-column to say which of them stands for one person"
 
   (column, account) = each(("user_id", none), ("account_id", some("acme")))
-  expect parse(text, Layout { columns: Map.of_pairs([(Field.account, "{column}")]) }).actions
+  expect parse(text, naming(:account, column)).actions
     == [Action { time: hour(9), name: "home", account }]
 }
 
@@ -168,18 +174,18 @@ test "each of the source's names is tried nested and then flat, before the next"
 test "any field's named column may be flat, wherever its nested value is missing" {
   field = each(Field.all)
   values = ["1772442000", "sign up", "ann", "d1", "ads"]
-  others = Field.all.filter(other => other != field).map(other => {
-    "\"{other.usual_names.words().list()[0]}\":\"{values[Int(other)]}\","
-  })
+  others = Field.all
+    .filter(other => other != field)
+    .map(other => "\"{usual_name(other)}\":\"{values[Int(other)]}\",")
 
   nested = each("", `"a":null,`, `"a":7,`, `"a":{},`, `"a":{"b":null},`, `"a":{"b":" "},`)
   line = "\{{others.join("")}{nested}\"a.b\":\"{values[Int(field)]}\"}"
-  expect parse(line, Layout { columns: Map.of_pairs([(field, "a.b")]) }).actions == [ann_signs_up()]
+  expect parse(line, naming(field, "a.b")).actions == [ann_signs_up()]
 }
 
 test "a nested ID that means signed out gives way to the flat one" {
   line = `{"time":1772442000,"event":"a","user":{"id":0},"user.id":7}`
-  layout = Layout { columns: Map.of_pairs([(Field.account, "user.id")]) }
+  layout = naming(:account, "user.id")
   expect parse(line, layout).actions[0].account == "0"
   expect parse(line, Layout { ..layout, signed_out: Set.of(["0"]) }).actions[0].account == "7"
 }
@@ -222,9 +228,9 @@ fn one_row(columns: [Column]) -> Sheet {
 
 // Returns a row that has these columns for the field, and the other fields under their usual names.
 fn row_with(field: Field, columns: [Column]) -> Sheet {
-  others = Field.all.filter(other => other != field).map(other => {
-    Column { heading: other.usual_names.words().list()[0], cell: "1772442000" }
-  })
+  others = Field.all
+    .filter(other => other != field)
+    .map(other => Column { heading: usual_name(other), cell: "1772442000" })
 
   one_row(others[..2] + columns + others[2..])
 }
@@ -236,7 +242,7 @@ fn actions_in(text: Str, layout: Layout = Layout {}) -> List<Action>? {
 
 // Returns what's read from a row in which the field has just this cell, under its usual name.
 fn plain_reading(field: Field, cell: Str) -> List<Action>? {
-  actions_in(row_with(field, [Column { heading: field.usual_names.words().list()[0], cell }]).csv())
+  actions_in(row_with(field, [Column { heading: usual_name(field), cell }]).csv())
 }
 
 // Changes the case of some letters, and puts underscores and spaces between them.
@@ -264,10 +270,6 @@ fn similar_columns(edit rng: random.Rng, name: Str) -> List<Column> {
   })
 }
 
-fn naming(field: Field, name: Str) -> Layout {
-  Layout { columns: Map.of_pairs([(field, "{name}")]) }
-}
-
 test "a column that's named exactly is read, whatever is beside it" (seed: u64) {
   var rng = random.new(seed)
   field = each(Field.all)
@@ -290,7 +292,7 @@ test "of similar headings, the exact one is tried first, and an underscore is a 
 ) {
   var rng = random.new(seed)
   field = each(Field.all)
-  names = field.usual_names.words().filter(name => name == name.lower_ascii())
+  names = field.usual_names.words().list()
   name = names[rng.below(names.size)]
   columns = similar_columns(edit rng, name)
   text = row_with(field, columns).csv()
@@ -313,7 +315,7 @@ const white_space = "\t\n\u{b}\u{c}\r \u{85}\u{a0}\u{1680}\u{2000}\u{2001}\u{200
 test "any white space, around a heading or inside it, is as good as none" {
   space = each(white_space.char_list())
   for field in Field.all {
-    name = field.usual_names.words().list()[0]
+    name = usual_name(field)
     for at in 0..=name.size {
       column = Column { heading: "\"{name[..at]}{space}{name[at..]}\"", cell: "1772443000" }
       expect actions_in(row_with(field, [column]).csv()) == plain_reading(field, column.cell)
@@ -324,7 +326,7 @@ test "any white space, around a heading or inside it, is as good as none" {
 test "white space around headings never changes which of them is read" (seed: u64) {
   var rng = random.new(seed)
   field = each(Field.all)
-  name = field.usual_names.words().list()[0]
+  name = usual_name(field)
   columns = similar_columns(edit rng, name)
   spaces = white_space.char_list().map(space => "{space}") + [""]
   padded = columns.map(column => {
@@ -366,7 +368,7 @@ test "a JSON line picks among its keys as a CSV does, but an underscore has to b
 ) {
   var rng = random.new(seed)
   field = each(Field.all)
-  name = field.usual_names.words().list()[0]
+  name = usual_name(field)
   columns = similar_columns(edit rng, name)
   plain = columns.filter(column => not column.heading.starts_with("_"))
   padding = ["", " ", "\t", "\u{a0}"][rng.below(4)]

@@ -2,7 +2,9 @@
 import random
 import server/scenarios { CommandResult, run_command, start_command }
 import ./testing/model { day_before_gap, patterns_for }
-import ./testing/real { command_line, csv_file, json_file, real_report }
+import ./testing/real {
+  command_line, csv_file, future_day, json_file, on_simulated_clock, real_report,
+}
 import ./testing/sheets { Sheet }
 import ./testing/worlds { Row, World, noisy_world, random_world, random_world_with_ways }
 
@@ -188,14 +190,13 @@ test "a reader that goes away ends the tool with 141" with scenarios {
 test "the command prints the same report from either format, in any order" (seed: u64)
     with scenarios {
   var rng = random.new(seed)
-  var world = match each(0, 1, 2) {
+  var world = on_simulated_clock(match each(0, 1, 2) {
     0 => random_world(edit rng)
     1 => random_world_with_ways(edit rng)
     else => noisy_world(edit rng)
-  }
+  })
 
-  world.today = 364       // The simulated clock is on that day.
-  for day in [0, 9000] {  // There's always a row to report on, and one from the future.
+  for day in [0, future_day] {  // There's always a row to report on, and one from the future.
     world.rows.push(Row { day, name: "b", account: "ann", device: "d1", source: "" })
   }
 
@@ -259,9 +260,9 @@ test "one visitor's wrong date gets a warning, and the report stays as it was" w
 test "the report's time is doubted just when at most one person is near it" (seed: u64)
     with scenarios {
   var rng = random.new(seed)
-  var world = World { ..random_world(edit rng), today: 364 }
+  var world = on_simulated_clock(random_world(edit rng))
   for edit row in world.rows {  // A few rows straggle after the rest, or are in the future.
-    if rng.below(15) == 0 { row.day = [17, 18, 19, 20, 21, 9000][rng.below(6)] }
+    if rng.below(15) == 0 { row.day = [17, 18, 19, 20, 21, future_day][rng.below(6)] }
   }
 
   world.rows.push(Row { day: rng.below(22), name: "x", account: "", device: "d1", source: "" })
@@ -279,7 +280,7 @@ test "the report's time is doubted just when at most one person is near it" (see
 test "one row long after the rest is always noticed, and its warning undoes the harm" (seed: u64)
     with scenarios {
   var rng = random.new(seed)
-  var world = World { ..random_world(edit rng), today: 364, as_of: none }
+  var world = World { ..on_simulated_clock(random_world(edit rng)), as_of: none }
   world.rows.push(Row { day: 15, name: "a", account: "ann", device: "d1", source: "" })
   right = render.text(real_report(world), world.local_zone(), max_detours: 5)
   world.rows.push(Row { ..world.rows[rng.below(world.rows.size)], day: 19 + rng.below(300) })
@@ -439,13 +440,13 @@ test "--signed-out does just what emptying those account cells does" (seed: u64)
 test "an ID is doubted just when it's a likely placeholder that the report counts" (seed: u64)
     with scenarios {
   var rng = random.new(seed)
-  var world = World { ..random_world(edit rng), today: 364 }
+  var world = on_simulated_clock(random_world(edit rng))
   doubtful: List<Text> = ["-1", "0", "ANONYMOUS", "Guest", "NA", "anonymous", "guest", "na"]
   ids = doubtful + ["00", "1", "-10", "guests", "nat"]
   for edit row in world.rows {
     if rng.below(8) == 0 { row.account = ids[rng.below(ids.size)] }
     if rng.below(8) == 0 { row.device = ids[rng.below(ids.size)] }
-    if rng.below(8) == 0 { row.day = 9000 }
+    if rng.below(8) == 0 { row.day = future_day }
   }
 
   world.rows.push(Row { day: 0, name: "a", account: "ann", device: "", source: "0" })
@@ -494,12 +495,12 @@ test "IDs under an unusual heading get a warning that no row has an account" wit
 test "the account column is doubted just when no row of the file has an account" (seed: u64)
     with scenarios {
   var rng = random.new(seed)
-  var world = World { ..random_world(edit rng), today: 364 }
+  var world = on_simulated_clock(random_world(edit rng))
   world.rows.push(Row { day: 0, name: "a", account: "", device: "d1", source: "" })
   for edit row in world.rows { row.account = ["", " ", "null", "N/A", "0"][rng.below(5)] }
   has_account = rng.below(2) == 0
   if has_account {  // One row is enough, even if it's after the report's time.
-    day = [0, 15, 9000][rng.below(3)]
+    day = [0, 15, future_day][rng.below(3)]
     world.rows.push(Row { day, name: "", account: "ann", device: "", source: "" })
   }
 
@@ -1366,7 +1367,7 @@ test "an --ignore that covers no action gets the warning, and still a report" wi
 test "--ignore only adds the ACTIONs that cover nothing to the warnings" (seed: u64)
     with scenarios {
   var rng = random.new(seed)
-  var world = World { ..noisy_world(edit rng), today: 364 }
+  var world = on_simulated_clock(noisy_world(edit rng))
   world.rows.push(Row { day: 0, name: "", account: "ann", device: "", source: "" })
   names = world.rows.map(row => row.name).filter(name => name != "")
   unused = world.ignored.filter(pattern => not names.any(name => patterns_for(name).has(pattern)))

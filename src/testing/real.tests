@@ -38,6 +38,12 @@ pub fn real_report(world: World) -> Report {
   report.build(actions, request, now: world.moment(world.today))
 }
 
+// The command reads the simulated clock, which is on 1 March 2027. That's day 364 of a world.
+pub fn on_simulated_clock(take world: World) -> World { World { ..world, today: 364 } }
+
+// A row on this day is in the future, even by that clock.
+pub const future_day = 9000
+
 pub fn command_line(world: World) -> Text {
   var line = "- {world.steps.join(" ")} --within {world.limit}d --zone {world.zone_name}"
   if world.as_of is some(day) { line += " --as-of {local_time(world, day)}" }
