@@ -1,4 +1,4 @@
-// These tests run the real main on a simulated machine.
+// These tests, and those in command/, run the real main on a simulated machine.
 import random
 import server/scenarios { CommandResult, run_command, start_command }
 import ./testing/model { day_before_gap, patterns_for }
@@ -692,36 +692,6 @@ test "--device-column mends a visitor who has two kinds of ID" with scenarios {
   })
 }
 
-test "a bad --or is quoted, and there's no report" with scenarios {
-  input = """
-    timestamp,event,user_id,anonymous_id,source
-    2025-03-03T09:00:00Z,signed_up,ann,,
-    2025-03-03T10:00:00Z,used_template,ann,,
-    """
-  unknown = "has a STEP that isn't one of the steps"
-  (given, problem) = each(
-    ("", "must be STEP=ACTION"),
-    ("created_project", "must be STEP=ACTION"),
-    ("created_project=", "has a blank ACTION"),
-    ("created_project= ", "has a blank ACTION"),
-    ("made_project=used_template", unknown),
-    ("Created_project=used_template", unknown),
-    ("created_project =used_template", unknown),
-    ("=used_template", unknown),
-  )
-  with_tool(() => {
-    expect run_command("- signed_up created_project --within 7d --or '{given}'", input: input)
-      == refusal(2, "--or \"{given}\" {problem}")
-  })
-}
-
-test "--or can't add to a way, or to a step whose name holds =" with scenarios {
-  with_tool(() => {
-    result = run_command("events.csv {each("a --or a=b --or b=c", "a=b --or a=b=c")} --within 1h")
-    expect result.exit_code == 2 and result.stderr.contains(`b=c" has a STEP that isn't`)
-  })
-}
-
 test "each way that's not in the file gets the warning, even a step's own" with scenarios {
   with_tool(() => {
     result =
@@ -730,310 +700,6 @@ test "each way that's not in the file gets the warning, even a step's own" with 
     expect result.stderr.starts_with(
       `funnel: warning: the file has no action called "joined" or " signup".`
     )
-  })
-}
-
-test "a template counts as making a project, and each way has a line" with scenarios {
-  input = """
-    timestamp,event,user_id,anonymous_id,source
-    2025-03-03T09:00:00Z,signed_up,ann,,
-    2025-03-03T11:00:00Z,created_project,ann,,
-    2025-03-04T09:00:00Z,invited_friend,ann,,
-    2025-03-03T10:00:00Z,signed_up,bob,,
-    2025-03-03T10:10:00Z,used_template,bob,,
-    2025-03-03T12:00:00Z,created_project,bob,,
-    2025-03-03T14:00:00Z,invited_friend,bob,,
-    2025-03-04T09:00:00Z,signed_up,cy,,
-    2025-03-04T09:30:00Z,used_template,cy,,
-    2025-03-05T09:00:00Z,used_template,cy,,
-    2025-03-04T10:00:00Z,signed_up,dee,,
-    2025-03-04T10:05:00Z,import_failed,dee,,
-    2025-03-12T10:00:00Z,used_template,dee,,
-    2025-03-12T11:00:00Z,created_project,dee,,
-    2025-03-05T09:00:00Z,signed_up,eve,,
-    2025-03-13T09:00:00Z,used_template,eve,,
-    2025-03-13T10:00:00Z,signed_up,fay,,
-    2025-03-13T11:00:00Z,used_template,fay,,
-    2025-03-13T11:00:00Z,created_project,fay,,
-    """
-  expected = """
-    Signup funnel as of 2025-03-13 11:00 UTC, with a time limit of 7d
-    6 people started: 2 completed (33%), 3 dropped out, 1 still going
-
-    Step                People  Of all  Of prior  Dropped  Still going
-    1. signed_up             6    100%         -        2            0
-    2. created_project       4     67%       67%        1            1
-    3. invited_friend        2     33%       50%        -            -
-
-    Way to step 2    Step 2  Step 3  Completed  Dropped  Still going  Median
-    created_project       2       1        50%        0            1  1h 30m
-    used_template         2       1        50%        1            0     20m
-
-    Time taken                          Median  90% within
-    signed_up to created_project           45m          2h
-    created_project to invited_friend  12h 55m         22h
-    Start to finish                        14h          1d
-
-    Instead of created_project, after signed_up  People  Of 2 dropped
-    import_failed                                     1           50%
-    (nothing more within the limit)                   1           50%
-    (created_project, but too late)                   2          100%
-
-    Instead of invited_friend, after created_project  People  Of 1 dropped
-    used_template                                          1          100%
-
-    Signup week  Step 1  Step 2  Step 3  Completed  Dropped  Still going
-    2025-03-03        5       3       2        40%        3            0
-    2025-03-10        1       1       0         0%        0            1
-
-    Source     Step 1  Step 2  Step 3  Completed  Dropped  Still going
-    (unknown)       6       4       2        33%        3            1
-
-    """
-  arguments =
-    "- signed_up created_project invited_friend --within 7d" + " --or created_project=used_template"
-  with_tool(() => {
-    expect run_command(arguments, input: input) == CommandResult { stdout: expected }
-  })
-}
-
-test "another way to step 1 is a start and a signup" with scenarios {
-  input = """
-    timestamp,event,user_id,anonymous_id,source
-    2025-03-02T09:00:00Z,visited,ann,d1,
-    2025-03-03T09:00:00Z,google_signup,ann,d1,
-    2025-03-03T10:00:00Z,created_project,ann,d1,reminder
-    2025-03-03T08:00:00Z,visited,,d2,ads
-    2025-03-03T09:00:00Z,signed_up,bob,d2,
-    2025-03-07T12:00:00Z,google_signup,bob,d2,
-    2025-03-04T09:00:00Z,google_signup,cy,d3,ads
-    2025-03-14T11:00:00Z,signed_up,dee,d4,ads
-    2025-03-14T12:00:00Z,google_signup,eve,d5,ads
-    """
-  expected = """
-    Signup funnel as of 2025-03-14 12:00 UTC, with a time limit of 7d
-    5 people started: 1 completed (20%), 1 dropped out, 3 still going
-
-    Step                People  Of all  Of prior  Dropped  Still going
-    1. signed_up             5    100%         -        1            3
-    2. created_project       1     20%       20%        -            -
-
-    Way to step 1  Step 1  Step 2  Completed  Dropped  Still going  Median
-    signed_up           2       0         0%        0            2       -
-    google_signup       3       1        33%        1            1       -
-
-    Time taken                    Median  90% within
-    signed_up to created_project      1h          1h
-
-    Instead of created_project, after signed_up  People  Of 1 dropped
-    (nothing more within the limit)                   1          100%
-
-    Signup week  Step 1  Step 2  Completed  Dropped  Still going
-    2025-03-03        3       1        33%        1            1
-    2025-03-10        2       0         0%        0            2
-
-    Source     Step 1  Step 2  Completed  Dropped  Still going
-    ads             4       0         0%        1            3
-    (unknown)       1       1       100%        0            0
-
-    Signup week  Source     Step 1  Step 2  Completed  Dropped  Still going
-    2025-03-03   ads             2       0         0%        1            1
-    2025-03-03   (unknown)       1       1       100%        0            0
-    2025-03-10   ads             2       0         0%        0            2
-
-    """
-  arguments =
-    "- signed_up created_project --within 7d" + " --or signed_up=google_signup --signup signed_up"
-  with_tool(() => {
-    expect run_command(arguments, input: input) == CommandResult { stdout: expected }
-  })
-}
-
-test "an action that's a way of two steps does one at each instant" with scenarios {
-  input = """
-    timestamp,event,user_id,anonymous_id,source
-    2025-03-03T09:00:00Z,signed_up,ann,,
-    2025-03-03T10:00:00Z,shared_template,ann,,
-    2025-03-03T10:00:00Z,shared_template,ann,,
-    2025-03-03T09:00:00Z,signed_up,bob,,
-    2025-03-03T11:00:00Z,shared_template,bob,,
-    2025-03-03T11:00:00Z,used_template,bob,,
-    2025-03-03T09:00:00Z,signed_up,cy,,
-    2025-03-03T12:00:00Z,shared_template,cy,,
-    2025-03-03T13:00:00Z,shared_template,cy,,
-    """
-  expected = """
-    Signup funnel as of 2025-03-03 13:00 UTC, with a time limit of 7d
-    3 people started: 2 completed (67%), 0 dropped out, 1 still going
-
-    Step                People  Of all  Of prior  Dropped  Still going
-    1. signed_up             3    100%         -        0            0
-    2. created_project       3    100%      100%        0            1
-    3. invited_friend        2     67%       67%        -            -
-
-    Way to step 2    Step 2  Step 3  Completed  Dropped  Still going  Median
-    created_project       0       0          -        0            0       -
-    shared_template       2       1        50%        0            1      2h
-    used_template         1       1       100%        0            0      2h
-
-    Way to step 3    Step 3  Completed  Dropped  Still going  Median
-    invited_friend        0          -        0            0       -
-    shared_template       2       100%        0            0     30m
-
-    Time taken                         Median  90% within
-    signed_up to created_project           2h          3h
-    created_project to invited_friend     30m          1h
-    Start to finish                        3h          4h
-
-    Signup week  Step 1  Step 2  Step 3  Completed  Dropped  Still going
-    2025-03-03        3       3       2        67%        0            1
-
-    Source     Step 1  Step 2  Step 3  Completed  Dropped  Still going
-    (unknown)       3       3       2        67%        0            1
-
-    """
-  arguments = "- signed_up created_project invited_friend --within 7d"
-    + " --or created_project=shared_template --or created_project=used_template"
-    + " --or invited_friend=shared_template"
-  warning = `funnel: warning: the file has no action called "created_project" or "invited_friend".`
-    + ` Its commonest are "shared_template", "signed_up", "used_template"`
-    + "\n"
-  with_tool(() => {
-    expect run_command(arguments, input: input)
-      == CommandResult { stdout: expected, stderr: warning }
-  })
-}
-
-test "a step that's listed twice has two tables, and needs two times" with scenarios {
-  input = """
-    timestamp,event,user_id,anonymous_id,source
-    2025-03-03T09:00:00Z,signed_up,ann,,
-    2025-03-03T10:00:00Z,shared_link,ann,,
-    2025-03-03T10:00:00Z,invited_friend,ann,,
-    2025-03-03T09:00:00Z,signed_up,bob,,
-    2025-03-03T09:30:00Z,shared_link,bob,,
-    2025-03-03T11:30:00Z,invited_friend,bob,,
-    """
-  expected = """
-    Signup funnel as of 2025-03-03 11:30 UTC, with a time limit of 7d
-    2 people started: 1 completed (50%), 0 dropped out, 1 still going
-
-    Step               People  Of all  Of prior  Dropped  Still going
-    1. signed_up            2    100%         -        0            0
-    2. invited_friend       2    100%      100%        0            1
-    3. invited_friend       1     50%       50%        -            -
-
-    Way to step 2   Step 2  Step 3  Completed  Dropped  Still going  Median
-    invited_friend       1       0         0%        0            1      1h
-    shared_link          1       1       100%        0            0     30m
-
-    Way to step 3   Step 3  Completed  Dropped  Still going  Median
-    invited_friend       1       100%        0            0      2h
-    shared_link          0          -        0            0       -
-
-    Time taken                        Median  90% within
-    signed_up to invited_friend          45m          1h
-    invited_friend to invited_friend      2h          2h
-    Start to finish                   2h 30m      2h 30m
-
-    Signup week  Step 1  Step 2  Step 3  Completed  Dropped  Still going
-    2025-03-03        2       2       1        50%        0            1
-
-    Source     Step 1  Step 2  Step 3  Completed  Dropped  Still going
-    (unknown)       2       2       1        50%        0            1
-
-    """
-  arguments =
-    "- signed_up invited_friend invited_friend --within 7d" + " --or invited_friend=shared_link"
-  with_tool(() => {
-    expect run_command(arguments, input: input) == CommandResult { stdout: expected }
-  })
-}
-
-test "--or splits at the first =, ignores repeats and warns of a typo" with scenarios {
-  input = """
-    timestamp,event,user_id,anonymous_id,source
-    2025-03-03T09:00:00Z,signed_up,ann,,
-    2025-03-03T09:20:00Z,/new?from=template,ann,,
-    2025-03-03T10:00:00Z,signed_up,bob,,
-    2025-03-03T10:30:00Z,imported,bob,,
-    2025-03-03T11:00:00Z,signed_up,cy,,
-    2025-03-03T12:00:00Z,created_project,cy,,
-    """
-  expected = """
-    Signup funnel as of 2025-03-03 12:00 UTC, with a time limit of 7d
-    3 people started: 2 completed (67%), 0 dropped out, 1 still going
-
-    Step                People  Of all  Of prior  Dropped  Still going
-    1. signed_up             3    100%         -        0            1
-    2. created_project       2     67%       67%        -            -
-
-    Way to step 2       Step 2  Completed  Dropped  Still going  Median
-    created_project          1       100%        0            0      1h
-    improted                 0          -        0            0       -
-    /new?from=template       1       100%        0            0     20m
-
-    Time taken                    Median  90% within
-    signed_up to created_project     40m          1h
-
-    Signup week  Step 1  Step 2  Completed  Dropped  Still going
-    2025-03-03        3       2        67%        0            1
-
-    Source     Step 1  Step 2  Completed  Dropped  Still going
-    (unknown)       3       2        67%        0            1
-
-    """
-  arguments = "- signed_up created_project --within 7d --or created_project=improted"
-    + " --or created_project=/new?from=template --or signed_up=signed_up"
-    + " --or created_project=improted"
-  with_tool(() => {
-    result = run_command(arguments, input: input)
-    expect result.stdout == expected and result.exit_code == 0
-    expect result.stderr.lines() is [warning] and warning.contains(`no action called "improted".`)
-  })
-}
-
-test "ways don't chain" with scenarios {
-  input = """
-    timestamp,event,user_id,anonymous_id,source
-    2025-03-03T09:00:00Z,visited,,d1,
-    2025-03-03T09:05:00Z,signed_up,ann,d1,
-    2025-03-03T10:00:00Z,google_signup,bob,d2,
-    2025-03-03T11:00:00Z,signed_up,cy,d3,
-    """
-  expected = """
-    Signup funnel as of 2025-03-03 11:00 UTC, with a time limit of 7d
-    2 people started: 1 completed (50%), 0 dropped out, 1 still going
-
-    Step          People  Of all  Of prior  Dropped  Still going
-    1. visited         2    100%         -        0            1
-    2. signed_up       1     50%       50%        -            -
-
-    Way to step 1  Step 1  Step 2  Completed  Dropped  Still going  Median
-    visited             1       1       100%        0            0       -
-    signed_up           1       0         0%        0            1       -
-
-    Way to step 2  Step 2  Completed  Dropped  Still going  Median
-    signed_up           1       100%        0            0      5m
-    google_signup       0          -        0            0       -
-
-    Time taken            Median  90% within
-    visited to signed_up      5m          5m
-
-    Signup week  Step 1  Step 2  Completed  Dropped  Still going
-    2025-03-03        2       1        50%        0            1
-
-    Source     Step 1  Step 2  Completed  Dropped  Still going
-    (unknown)       2       1        50%        0            1
-
-    Not counted
-      1 person who never did step 1
-
-    """
-  arguments =
-    "- visited signed_up --within 7d --or visited=signed_up" + " --or signed_up=google_signup"
-  with_tool(() => {
-    expect run_command(arguments, input: input) == CommandResult { stdout: expected }
   })
 }
 
