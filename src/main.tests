@@ -1,11 +1,12 @@
 // These tests, and those in command/, run the real main on a simulated machine.
 import random
 import server/scenarios { CommandResult, run_command, start_command }
+import ./command/ignoring { noisy_events }
+import ./command/signed_out { zero_ids }
 import ./testing/model { day_before_gap, patterns_for }
 import ./testing/real {
   command_line, csv_file, future_day, json_file, on_simulated_clock, real_report,
 }
-import ./testing/sheets { Sheet }
 import ./testing/worlds { Row, World, noisy_world, random_world, random_world_with_ways }
 
 const events = """
@@ -295,15 +296,6 @@ test "one row long after the rest is always noticed, and its warning undoes the 
 
 fn counted_part(report: Str) -> Str { report.cut_text("\nNot counted").0 }
 
-const zero_ids = """
-  timestamp,event,user_id,anonymous_id,source
-  2025-03-03T09:00:00Z,visited,0,d1,ads
-  2025-03-03T09:05:00Z,signed_up,ann,d1,
-  2025-03-03T10:00:00Z,visited,0,d2,blog
-  2025-03-04T09:00:00Z,visited,guest,0,0
-  2025-03-04T09:15:00Z,signed_up,00,0,
-  """
-
 test "each ID that may mean signed out gets a warning, and is still an account" with scenarios {
   expected = """
     Signup funnel as of 2025-03-04 09:15 UTC, with a time limit of 7d
@@ -333,107 +325,6 @@ test "each ID that may mean signed out gets a warning, and is still an account" 
     expect warnings_with("--signed-out", result) is [first, second]
       and first.contains(`"0"`)
       and second.contains(`"guest"`)
-  })
-}
-
-test "--signed-out can be repeated, and leaves devices, sources and 00 alone" with scenarios {
-  expected = """
-    Signup funnel as of 2025-03-04 09:15 UTC, with a time limit of 7d
-    3 people started: 2 completed (67%), 0 dropped out, 1 still going
-
-    Step          People  Of all  Of prior  Dropped  Still going
-    1. visited         3    100%         -        0            1
-    2. signed_up       2     67%       67%        -            -
-
-    Time taken            Median  90% within
-    visited to signed_up     10m         15m
-
-    Signup week  Step 1  Step 2  Completed  Dropped  Still going
-    2025-03-03        2       2       100%        0            0
-    no signup         1       0         0%        0            1
-
-    Source  Step 1  Step 2  Completed  Dropped  Still going
-    0            1       1       100%        0            0
-    ads          1       1       100%        0            0
-    blog         1       0         0%        0            1
-
-    Signup week  Source  Step 1  Step 2  Completed  Dropped  Still going
-    2025-03-03   0            1       1       100%        0            0
-    2025-03-03   ads          1       1       100%        0            0
-    no signup    blog         1       0         0%        0            1
-
-    """
-  with_tool(() => {
-    arguments = "- visited signed_up --within 7d --signed-out 0 --signed-out guest"
-    expect run_command(arguments, input: zero_ids) == CommandResult { stdout: expected }
-  })
-}
-
-test "--signed-out matches a JSON number, which then doesn't hide another ID" with scenarios {
-  input = """
-    \{"timestamp":"2025-03-03T09:00:00Z","event":"visited","user_id":0,"anonymous_id":"d1"}
-    \{"timestamp":"2025-03-03T09:10:00Z","event":"signed_up","user_id":0,"userId":17,"anonymous_id":"d1"}
-    \{"timestamp":"2025-03-03T11:00:00Z","event":"visited","user_id":0,"anonymous_id":"d2"}
-    \{"timestamp":"2025-03-03T12:00:00Z","event":"visited","user_id":0}
-    """
-  expected = """
-    Signup funnel as of 2025-03-03 12:00 UTC, with a time limit of 7d
-    2 people started: 1 completed (50%), 0 dropped out, 1 still going
-
-    Step          People  Of all  Of prior  Dropped  Still going
-    1. visited         2    100%         -        0            1
-    2. signed_up       1     50%       50%        -            -
-
-    Time taken            Median  90% within
-    visited to signed_up     10m         10m
-
-    Signup week  Step 1  Step 2  Completed  Dropped  Still going
-    2025-03-03        1       1       100%        0            0
-    no signup         1       0         0%        0            1
-
-    Source     Step 1  Step 2  Completed  Dropped  Still going
-    (unknown)       2       1        50%        0            1
-
-    Not counted
-      1 row with no ID, or from a shared device with no clear owner
-
-    """
-  with_tool(() => {
-    expect run_command("- visited signed_up --within 7d --signed-out 0", input: input)
-      == CommandResult { stdout: expected }
-  })
-}
-
-test "--signed-out does just what emptying those account cells does" (seed: u64) with scenarios {
-  var rng = random.new(seed), names: List<Text> = ["user_id", "userId", "account_id"]
-  rng.shuffle(edit names)
-  others: List<Text> = ["time", "event", "device_id", "source"]
-  headings = others + names[..1 + rng.below(3)]
-  ids: List<Text> = ["0", " 0 ", "00", "-1", "guest", "Guest", "7", "ann", ""]
-  signed_out = ids.filter(_ => rng.below(3) == 0)
-  rows = List.filled_by(1 + rng.below(6), _ => headings.map(heading => match heading {
-    "time" => "2020-03-0{1 + rng.below(9)}"
-    "event" => "step{rng.below(2)}"
-    else => ids[rng.below(ids.size)]
-  }))
-
-  var emptied = copy rows
-  for edit row in emptied {
-    for at in others.size..headings.size {
-      if signed_out.any(id => id.trim() == row[at].trim()) { row[at] = "" }
-    }
-  }
-
-  column = if rng.below(4) == 0 { "--account-column {names[0]}" } else { "" }
-  arguments = "- step0 step1 --within 2d {column}"
-  options = signed_out.map(id => "--signed-out '{id}'").join(" ")
-  files = Sheet { headings, rows }.both_formats()
-  emptied_files = Sheet { headings, rows: emptied }.both_formats()
-  with_tool(() => {
-    for format, input in files {
-      expect run_command("{arguments} {options}", input: input)
-        == run_command(arguments, input: emptied_files[format])
-    }
   })
 }
 
@@ -700,297 +591,6 @@ test "each way that's not in the file gets the warning, even a step's own" with 
     expect result.stderr.starts_with(
       `funnel: warning: the file has no action called "joined" or " signup".`
     )
-  })
-}
-
-const noisy_events = """
-  timestamp,event,user_id,anonymous_id,source
-  2025-03-03T09:00:00Z,signed_up,ann,,
-  2025-03-03T09:01:00Z,page_viewed,ann,,
-  2025-03-03T09:02:00Z,session_started,ann,,
-  2025-03-03T09:10:00Z,import_failed,ann,,
-  2025-03-03T10:00:00Z,signed_up,bob,,
-  2025-03-03T10:01:00Z,page_viewed,bob,,
-  2025-03-03T10:02:00Z,session_started,bob,,
-  2025-03-03T10:10:00Z,import_failed,bob,,
-  2025-03-03T10:20:00Z,read_docs,bob,,
-  2025-03-04T09:00:00Z,signed_up,cy,,
-  2025-03-04T09:01:00Z,page_viewed,cy,,
-  2025-03-04T09:02:00Z,session_started,cy,,
-  2025-03-13T09:00:00Z,signed_up,dee,,
-  2025-03-13T09:30:00Z,created_project,dee,,
-  2025-03-13T10:00:00Z,signed_up,eve,,
-  """
-
-test "ignored actions make room for the next commonest detour" with scenarios {
-  expected = """
-    Signup funnel as of 2025-03-13 10:00 UTC, with a time limit of 7d
-    5 people started: 1 completed (20%), 3 dropped out, 1 still going
-
-    Step                People  Of all  Of prior  Dropped  Still going
-    1. signed_up             5    100%         -        3            1
-    2. created_project       1     20%       20%        -            -
-
-    Time taken                    Median  90% within
-    signed_up to created_project     30m         30m
-
-    Instead of created_project, after signed_up  People  Of 3 dropped
-    import_failed                                     2           67%
-    (nothing more within the limit)                   1           33%
-
-    Signup week  Step 1  Step 2  Completed  Dropped  Still going
-    2025-03-03        3       0         0%        3            0
-    2025-03-10        2       1        50%        0            1
-
-    Source     Step 1  Step 2  Completed  Dropped  Still going
-    (unknown)       5       1        20%        3            1
-
-    """
-  arguments = "- signed_up created_project --within 7d --detours 1"
-    + " --ignore page_viewed --ignore session_started --ignore page_viewed"
-  with_tool(() => {
-    expect run_command(arguments, input: noisy_events) == CommandResult { stdout: expected }
-  })
-}
-
-test "a final * in --ignore stands for any ending, or none" with scenarios {
-  input = """
-    timestamp,event,user_id,anonymous_id,source
-    2025-03-03T09:00:00Z,signed_up,ann,,
-    2025-03-03T09:01:00Z,email_sent,ann,,
-    2025-03-03T09:02:00Z,email_opened,ann,,
-    2025-03-03T09:03:00Z,email_,ann,,
-    2025-03-03T10:00:00Z,signed_up,bob,,
-    2025-03-03T10:01:00Z,email_sent,bob,,
-    2025-03-03T10:02:00Z,Email_bounced,bob,,
-    2025-03-03T10:03:00Z,email,bob,,
-    2025-03-03T10:04:00Z,changed_email_address,bob,,
-    2025-03-13T09:00:00Z,signed_up,cy,,
-    2025-03-13T10:00:00Z,created_project,cy,,
-    2025-03-13T10:00:00Z,signed_up,dee,,
-    """
-  expected = """
-    Signup funnel as of 2025-03-13 10:00 UTC, with a time limit of 7d
-    4 people started: 1 completed (25%), 2 dropped out, 1 still going
-
-    Step                People  Of all  Of prior  Dropped  Still going
-    1. signed_up             4    100%         -        2            1
-    2. created_project       1     25%       25%        -            -
-
-    Time taken                    Median  90% within
-    signed_up to created_project      1h          1h
-
-    Instead of created_project, after signed_up  People  Of 2 dropped
-    Email_bounced                                     1           50%
-    changed_email_address                             1           50%
-    email                                             1           50%
-    (nothing more within the limit)                   1           50%
-
-    Signup week  Step 1  Step 2  Completed  Dropped  Still going
-    2025-03-03        2       0         0%        2            0
-    2025-03-10        2       1        50%        0            1
-
-    Source     Step 1  Step 2  Completed  Dropped  Still going
-    (unknown)       4       1        25%        2            1
-
-    """
-  arguments = "- signed_up created_project --within 7d --ignore 'email_*'"
-  with_tool(() => {
-    expect run_command(arguments, input: input) == CommandResult { stdout: expected }
-  })
-}
-
-test "any other * in --ignore is an ordinary character" with scenarios {
-  input = """
-    timestamp,event,user_id,anonymous_id,source
-    2025-03-03T09:00:00Z,signed_up,ann,,
-    2025-03-03T09:01:00Z,opened /docs/*/faq,ann,,
-    2025-03-03T09:02:00Z,opened /docs/api/faq,ann,,
-    2025-03-03T09:03:00Z,click,ann,,
-    2025-03-03T09:04:00Z,click_failed,ann,,
-    2025-03-13T09:00:00Z,signed_up,cy,,
-    2025-03-13T10:00:00Z,created_project,cy,,
-    2025-03-13T10:00:00Z,signed_up,dee,,
-    """
-  expected = """
-    Signup funnel as of 2025-03-13 10:00 UTC, with a time limit of 7d
-    3 people started: 1 completed (33%), 1 dropped out, 1 still going
-
-    Step                People  Of all  Of prior  Dropped  Still going
-    1. signed_up             3    100%         -        1            1
-    2. created_project       1     33%       33%        -            -
-
-    Time taken                    Median  90% within
-    signed_up to created_project      1h          1h
-
-    Instead of created_project, after signed_up  People  Of 1 dropped
-    click_failed                                      1          100%
-    opened /docs/api/faq                              1          100%
-
-    Signup week  Step 1  Step 2  Completed  Dropped  Still going
-    2025-03-03        1       0         0%        1            0
-    2025-03-10        2       1        50%        0            1
-
-    Source     Step 1  Step 2  Completed  Dropped  Still going
-    (unknown)       3       1        33%        1            1
-
-    """
-  arguments =
-    "- signed_up created_project --within 7d" + " --ignore 'opened /docs/*/faq' --ignore click"
-  with_tool(() => {
-    expect run_command(arguments, input: input) == CommandResult { stdout: expected }
-  })
-}
-
-test "ignored rows still link devices, give sources, date signups and set the time" with scenarios {
-  input = """
-    timestamp,event,user_id,anonymous_id,source
-    2025-03-02T08:00:00Z,page_viewed,,d1,newsletter
-    2025-03-02T08:30:00Z,page_viewed,ann,d1,
-    2025-03-03T09:00:00Z,started_trial,,d1,
-    2025-03-03T10:00:00Z,created_project,ann,,
-    2025-03-03T08:00:00Z,page_viewed,,d2,ads
-    2025-03-03T09:00:00Z,started_trial,bob,d2,
-    2025-03-03T09:05:00Z,page_viewed,bob,d2,
-    2025-03-12T09:00:00Z,page_viewed,,d3,ads
-    2025-03-12T12:00:00Z,page_viewed,ann,d1,
-    """
-  expected = """
-    Signup funnel as of 2025-03-12 12:00 UTC, with a time limit of 7d
-    2 people started: 1 completed (50%), 1 dropped out, 0 still going
-
-    Step                People  Of all  Of prior  Dropped  Still going
-    1. started_trial         2    100%         -        1            0
-    2. created_project       1     50%       50%        -            -
-
-    Time taken                        Median  90% within
-    started_trial to created_project      1h          1h
-
-    Instead of created_project, after started_trial  People  Of 1 dropped
-    (nothing more within the limit)                       1          100%
-
-    Signup week  Step 1  Step 2  Completed  Dropped  Still going
-    2025-02-24        1       1       100%        0            0
-    2025-03-03        1       0         0%        1            0
-
-    Source      Step 1  Step 2  Completed  Dropped  Still going
-    ads              1       0         0%        1            0
-    newsletter       1       1       100%        0            0
-
-    Signup week  Source      Step 1  Step 2  Completed  Dropped  Still going
-    2025-02-24   newsletter       1       1       100%        0            0
-    2025-03-03   ads              1       0         0%        1            0
-
-    Not counted
-      1 person who never did step 1
-
-    """
-  arguments = "- started_trial created_project --within 7d --ignore page_viewed"
-  with_tool(() => {
-    expect run_command(arguments, input: input) == CommandResult { stdout: expected }
-  })
-}
-
-test "--ignore works with JSON and with --or" with scenarios {
-  input = """
-    \{"timestamp": "2025-03-03T09:00:00Z", "event": "signed_up", "user_id": "ann"}
-    \{"timestamp": "2025-03-03T09:01:00Z", "event": "$pageview", "user_id": "ann"}
-    \{"timestamp": "2025-03-12T09:00:00Z", "event": "used_template", "user_id": "ann"}
-    \{"timestamp": "2025-03-03T10:00:00Z", "event": "signed_up", "user_id": "bob"}
-    \{"timestamp": "2025-03-03T10:20:00Z", "event": "used_template", "user_id": "bob"}
-    \{"timestamp": "2025-03-03T10:21:00Z", "event": "$autocapture", "user_id": "bob"}
-    \{"timestamp": "2025-03-03T10:30:00Z", "event": "invite_failed", "user_id": "bob"}
-    \{"timestamp": "2025-03-04T10:00:00Z", "event": "signed_up", "user_id": "cy"}
-    \{"timestamp": "2025-03-04T11:00:00Z", "event": "created_project", "user_id": "cy"}
-    \{"timestamp": "2025-03-04T11:01:00Z", "event": "$pageleave", "user_id": "cy"}
-    \{"timestamp": "2025-03-11T09:00:00Z", "event": "signed_up", "user_id": "dee"}
-    \{"timestamp": "2025-03-11T11:00:00Z", "event": "created_project", "user_id": "dee"}
-    \{"timestamp": "2025-03-11T12:00:00Z", "event": "invited_friend", "user_id": "dee"}
-    """
-  expected = """
-    Signup funnel as of 2025-03-12 09:00 UTC, with a time limit of 7d
-    4 people started: 1 completed (25%), 3 dropped out, 0 still going
-
-    Step                People  Of all  Of prior  Dropped  Still going
-    1. signed_up             4    100%         -        1            0
-    2. created_project       3     75%       75%        2            0
-    3. invited_friend        1     25%       33%        -            -
-
-    Way to step 2    Step 2  Step 3  Completed  Dropped  Still going  Median
-    created_project       2       1        50%        1            0  1h 30m
-    used_template         1       0         0%        1            0     20m
-
-    Time taken                         Median  90% within
-    signed_up to created_project           1h          2h
-    created_project to invited_friend      1h          1h
-    Start to finish                        3h          3h
-
-    Instead of created_project, after signed_up  People  Of 1 dropped
-    (nothing more within the limit)                   1          100%
-    (created_project, but too late)                   1          100%
-
-    Instead of invited_friend, after created_project  People  Of 2 dropped
-    invite_failed                                          1           50%
-    (nothing more within the limit)                        1           50%
-
-    Signup week  Step 1  Step 2  Step 3  Completed  Dropped  Still going
-    2025-03-03        3       2       0         0%        3            0
-    2025-03-10        1       1       1       100%        0            0
-
-    Source     Step 1  Step 2  Step 3  Completed  Dropped  Still going
-    (unknown)       4       3       1        25%        3            0
-
-    """
-  arguments =
-    "- signed_up created_project invited_friend --within 7d --or created_project=used_template"
-      + " --ignore '$*'"
-  with_tool(() => {
-    expect run_command(arguments, input: input) == CommandResult { stdout: expected }
-  })
-}
-
-test "an ignored action still does its step, is too late, and dates a signup" with scenarios {
-  input = """
-    time,event,user_id
-    2020-03-02 09:00,email_given,ann
-    2020-03-02 09:10,email_verified,ann
-    2020-03-02 09:00,email_given,bob
-    2020-03-02 09:10,email_linked,bob
-    2020-03-02 09:00,email_given,cy
-    2020-03-02 09:10,email_given,cy
-    2020-03-02 09:20,email_sent,cy
-    2020-03-02 12:00,email_verified,cy
-    2020-03-02 12:00,email_sent,ann
-    """
-  detours = """
-    Instead of email_verified, after email_given  People  Of 1 dropped
-    (nothing more within the limit)                    1          100%
-    (email_verified, but too late)                     1          100%
-    """
-  arguments = "- email_given email_verified --within 1h --or email_verified=email_linked"
-    + " --signup email_sent --ignore 'email_*'"
-  with_tool(() => {
-    result = run_command(arguments, input: input)
-    expect result.exit_code == 0 and result.stderr == "" and result.stdout.contains(detours)
-    expect result.stdout.contains("\n3 people started: 2 completed (67%), 1 dropped out")
-    expect result.stdout.contains(
-      "\n2020-03-02        2       1        50%        1            0\n"
-    )
-  })
-}
-
-test "a blank --ignore is refused" with scenarios {
-  options = "{each("", "--ignore page_viewed")} --ignore '{each(" ", "", " \t")}'"
-  with_tool(() => {
-    expect run_command("- signed_up created_project --within 7d {options}", input: noisy_events)
-      == refusal(2, "--ignore can't have a blank ACTION")
-  })
-}
-
-test "--help shows --ignore with the quotes that a * needs" with scenarios {
-  with_tool(() => {
-    expect run_command("--help").stdout.lines().filter(line => line.contains("--ignore")) is [line]
-      and line.contains("'email_*'")
   })
 }
 
