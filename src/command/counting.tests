@@ -2,6 +2,14 @@
 import server/scenarios { CommandResult, run_command }
 import ../main { saved_report, with_tool }
 
+test "nobody starting gives an empty funnel" with scenarios {
+  with_tool(() => {
+    result = run_command("events.csv nothing signup --within 7d")
+    expect result.exit_code == 0 and result.stdout.contains("0 people started")
+    expect result.stdout.contains("4 people who never did step 1")
+  })
+}
+
 test "a shared device's visit goes to the next account, or to nobody if that's unclear"
     with scenarios {
   input = """
