@@ -92,16 +92,19 @@ pub fn identify(take actions: List<Action>) -> People {
   devices = devices_with_accounts(actions)
   var people = People { actions: Map(), unassigned_rows: 0 }
   for index, action in take actions {
+    // Each person has just the rows so far that they own.
     invariant every person, history in people.actions {
       history.size > 0 and history == rows[..index].filter(row => owns(person, row, rows))
     }
 
+    // No owner is missing.
     invariant every row in rows[..index] {
       every person: PersonId {
         if owns(person, row, rows) { people.actions.has(person) }
       }
     }
 
+    // The other rows are all counted.
     invariant people.unassigned_rows == rows[..index].count(row => not has_owner(row, rows))
 
     if owner(action, devices, proof_only(rows)) is some(person) {

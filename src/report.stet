@@ -161,6 +161,8 @@ fn Request.journey(self, actions: [Action], as_of: Moment) -> Journey? {
   claim if result is some(journey) { journey.holds_own_detours(self, as_of) }
 
   progress = try @funnel.progress(actions, as_of)
+
+  // The claims speak of any winning attempt, and this one stands for them all.
   proof detours.winner_decides(progress.attempt, @funnel, actions, as_of)
   cohort = @cohort_rules.cohort(actions, @funnel)
   aftermath = match progress.outcome {
